@@ -1,0 +1,79 @@
+// Where the stones lie, and how much lichen each has. Every cell without a stone is soil. Other
+// modules can only change the stones through these methods, so the rules here hold whatever they
+// do.
+import random { Rng }
+import ./lattice { Cell, Direction, cell_count, neighbor }
+
+pub const stone_count = 5200
+pub const full_lichen = 800
+
+pub type StoneId = Int where 0 <= it < stone_count
+pub type Lichen = Int where 0 <= it <= full_lichen
+pub data Stone { cell: Cell, lichen: Lichen = 0 }
+
+pub type Stones { pub readonly all: List<Stone>, pub readonly is_stony: List<Bool> }
+  where all.size == stone_count and is_stony.size == cell_count
+  // Neither the count of stony cells nor the count of soil cells ever changes.
+  claim @is_stony.count(stony => stony) == stone_count
+  claim @is_stony.count(stony => not stony) == cell_count - stone_count
+  // Each stone has a stony cell to itself.
+  claim every id in 0..stone_count { @is_stony[@all[id].cell] }
+  claim every a in 0..stone_count {
+    every b in 0..stone_count { a == b or @all[a].cell != @all[b].cell }
+  }
+
+// Bare stones, side by side in the first cells.
+pub fn Stones.new() -> Stones {
+  Stones {
+    all: List.filled_by(stone_count, id => Stone { cell: id }),
+    is_stony: List.filled(stone_count, true) + List.filled(cell_count - stone_count, false),
+  }
+}
+
+pub fn Stones.count_around(self, cell: Cell) -> Int {
+  Direction.all.count(direction => @is_stony[neighbor(cell, direction)])
+}
+
+// The stone trades places with the soil at `to`, which rubs its lichen off. If there's a stone
+// there, nothing happens.
+pub fn Stones.move(edit self, id: StoneId, to: Cell) {
+  claim @all[id] == (if old @is_stony[to] { old @all[id] } else { Stone { cell: to, lichen: 0 } })
+  claim every other in 0..stone_count { other == id or @all[other] == (old @all)[other] }
+  claim still_stones_keep_lichen(old self, self)
+
+  if @is_stony[to] { return }
+  @is_stony[@all[id].cell] = false
+  @is_stony[to] = true
+  @all[id] = Stone { cell: to }
+}
+
+// Moves each stone in turn to its goal, if that's soil.
+pub fn Stones.move_all(edit self, goals: [Cell]) {
+  require goals.size == stone_count
+  claim still_stones_keep_lichen(old self, self)
+
+  for id in 0..stone_count { @move(id, goals[id]) }
+}
+
+// Throws the stones all over the field. A stone can't land on another, so it takes a few throws of
+// each before no trace of the old pattern is left.
+pub fn Stones.jumble(edit self, edit rng: Rng) {
+  for _ in 0..6 {
+    for id in 0..stone_count { @move(id, rng.below(cell_count)) }
+  }
+}
+
+pub fn Stones.grow_lichen(edit self) {
+  claim every id, before in old @all {
+    @all[id].cell == before.cell and @all[id].lichen == min(before.lichen + 1, full_lichen)
+  }
+
+  for edit stone in @all { stone.lichen = min(stone.lichen + 1, full_lichen) }
+}
+
+// A stone that has lost any lichen is no longer where it was.
+pub spec fn still_stones_keep_lichen(before: Stones, after: Stones) -> Bool {
+  every id in 0..stone_count {
+    after.all[id].lichen >= before.all[id].lichen or after.all[id].cell != before.all[id].cell
+  }
+}

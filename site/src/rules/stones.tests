@@ -1,0 +1,24 @@
+test "a stone trades places with soil, and loses its lichen" {
+  var stones = Stones()
+  stones.grow_lichen()
+  stones.move(7, 9000)
+  expect stones.is_stony[9000] and not stones.is_stony[7]
+  expect stones.all[7] == Stone { cell: 9000, lichen: 0 }
+  expect stones.all[8] == Stone { cell: 8, lichen: 1 }
+  expect stones.count_around(9001) == 1 and stones.count_around(9000) == 0
+}
+
+test "a stone that's pushed against another stays, and keeps its lichen" {
+  var stones = Stones()
+  stones.grow_lichen()
+  stones.move(7, 8)
+  expect stones.all[7] == Stone { cell: 7, lichen: 1 }
+}
+
+test "jumbling spreads the stones evenly" {
+  var stones = Stones(), rng = random.new(1)
+  stones.jumble(edit rng)
+  for half in stones.is_stony.chunks(cell_count / 2) {
+    expect 2400 < half.count(stony => stony) < 2800
+  }
+}
