@@ -1,0 +1,58 @@
+// One cell's worth of ground, and what frost does to it.
+import ./seasons { Temperature }
+
+pub const full = 10_000
+
+// Ground that has more water than this is damp.
+pub const damp = 1000
+
+pub type Level = Int where 0 <= it <= full
+
+// `frost` is how deep the ground is frozen, and `heave` is how far its own ice has swollen it.
+// Ground is stiff, so the heave of many plots lifts one smooth `dome`.
+pub data Plot { frost: Level = 0, water: Level, heave: Level = 0, dome: Level = 0 }
+
+// `frost_around` is the neighbors' mean, which the frost catches up with as it goes.
+pub fn Plot.freeze_or_thaw(edit self, air: Temperature, is_stony: Bool, frost_around: Level) {
+  claim heaves_only_if_damp_and_freezing(old self, self, air)
+
+  // Soil that's damp and freezing does heave, unless it's as swollen as it can be.
+  claim if not is_stony and old @water > damp and @frost > old @frost {
+    @heave > old @heave or @heave == full
+  }
+
+  claim @frost == next_frost(old @frost, air, is_stony, frost_around)
+  claim @water == old @water and @dome == old @dome
+
+  frost = next_frost(@frost, air, is_stony, frost_around)
+  if frost > @frost and @water > damp {
+    // There's less soil under a stone, so less ice grows there.
+    ice = (@water - damp).ceil_div(if is_stony { 33 } else { 20 })
+    @heave = min(@heave + ice, full)
+  } else if air > 0 {
+    @heave -= @heave.ceil_div(25)
+  }
+
+  @frost = frost
+}
+
+fn next_frost(frost: Level, air: Temperature, is_stony: Bool, frost_around: Level) -> Level {
+  conductance = if is_stony { 11 } else { 2 }
+  from_around = (frost_around - frost) / 2
+  if air < 0 {
+    return min(frost - air * conductance + max(from_around, 0), full)
+  }
+
+  max(frost - 2 * air * conductance + min(from_around, 0), 0)
+}
+
+// Freezing means that the air is below zero and that the frost is still going deeper.
+pub spec fn heaves_only_if_damp_and_freezing(before: Plot, after: Plot, air: Temperature) -> Bool {
+  after.heave <= before.heave or (before.water > damp and air < 0 and after.frost > before.frost)
+}
+
+pub proof fn frost_enters_stones_fastest(frost: Level, air: Temperature, frost_around: Level) {
+  spec in_stone = next_frost(frost, air, true, frost_around)
+  spec in_soil = next_frost(frost, air, false, frost_around)
+  claim if air < 0 { in_stone > in_soil or in_stone == full }
+}
