@@ -1,20 +1,24 @@
 // How plots act on their neighbors. Ice sucks water toward itself, so ground that has heaved gets
 // damper and heaves more, while the ground around it dries. That breaks an even field into domes.
 import ./lattice { Cell, Direction, cell_count, neighbor }
-import ./plot { Plot, full, heaves_only_if_damp_and_freezing }
+import ./plot { Plot, damp, full, heaves_only_if_damp_and_freezing }
 import ./seasons { Temperature }
 import ./slope { Slope }
 
 pub type Rain = Int where 0 <= it <= 100
 
 // What a person chooses for the whole field.
-pub data Setting { slope: Slope = Slope {}, rain: Rain = 45 }
+pub data Setting { slope: Slope = Slope {}, rain: Rain = 50 }
 
 // The water that clings to the soil, which ice can't suck away.
-fn Setting.clinging_water(self) -> Int { @rain * @rain / 12 }
+fn Setting.clinging_water(self) -> Int { @rain * @rain / 13 }
 
 // The water that rain and drainage would leave everywhere if there were no frost.
-pub fn Setting.usual_water(self) -> Int { 1900 + @rain * 4 + @clinging_water() }
+pub fn Setting.usual_water(self) -> Int { 1550 + @rain * 4 + @clinging_water() }
+
+// Ground with this much water is the mud of a dome, which stones don't slump onto. The band between
+// damp and mire is where stones go to and fro, and this keeps it narrow in any rain.
+pub fn Setting.mire(self) -> Int { damp + (damp - @clinging_water()) * 2 / 3 }
 
 // A dome follows its plot's heave, and water returns to its usual level, over about this many
 // ticks. These and the suction set the size of the rings.

@@ -27,7 +27,7 @@ pub fn Plot.freeze_or_thaw(edit self, air: Temperature, is_stony: Bool, frost_ar
   frost = next_frost(@frost, air, is_stony, frost_around)
   if frost > @frost and @water > damp {
     // There's less soil under a stone, so less ice grows there.
-    ice = (@water - damp).ceil_div(if is_stony { 33 } else { 20 })
+    ice = (@water - damp).ceil_div(if is_stony { 40 } else { 20 })
     @heave = min(@heave + ice, full)
   } else if air > 0 {
     @heave -= @heave.ceil_div(25)

@@ -4,7 +4,7 @@
 import random { Rng }
 import ./lattice { Cell, Direction, cell_count, neighbor }
 
-pub const stone_count = 5200
+pub const stone_count = 5600
 pub const full_lichen = 800
 
 pub type StoneId = Int where 0 <= it < stone_count

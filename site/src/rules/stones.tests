@@ -19,6 +19,6 @@ test "jumbling spreads the stones evenly" {
   var stones = Stones(), rng = random.new(1)
   stones.jumble(edit rng)
   for half in stones.is_stony.chunks(cell_count / 2) {
-    expect 2400 < half.count(stony => stony) < 2800
+    expect 2600 < half.count(stony => stony) < 3000
   }
 }
