@@ -1,0 +1,129 @@
+// How the stones look. The rules move a stone a whole cell at once, and its rock glides after it.
+import gpu
+import graphics { RenderPass }
+import math { tau }
+import shading {
+  Quad, Rgb, Rgba, Vec2, Vec3, direction, exp, mix, noise, random, rgb, saturate, smoothstep, vec2,
+  white,
+}
+import ../rules/lattice
+import ../rules/stones { Stone, Stones, full_lichen }
+import ./camera { Camera }
+import ./sky { Sky }
+
+// `lichen` runs from 0 to 1, and so does `kind`, which picks the shape and the color. `lift` is the
+// height above the ground.
+data Rock { place: Vec2, lichen: F32, kind: F32, radius: F32, turn: F32, lift: F32 = 0 }
+
+// Where the rules have a stone, and its lichen.
+data Goal { place: Vec2, lichen: F32 }
+
+pub type Rocks { shown: gpu.Buffer<Rock>, goals: gpu.Buffer<Goal> }
+
+pub fn Rocks.new(stones: Stones) -> Rocks {
+  goals = stones.all.map(goal_of)
+  shown = List.filled_by(goals.size, id => Rock {
+    place: goals[id].place + offset_of(random(id)),
+    lichen: goals[id].lichen,
+    kind: random(id),
+    // Later rocks cover earlier ones, so the largest come last.
+    radius: 0.5 + F32(id) / F32(goals.size) * 0.2 + (F32(id) / F32(goals.size)).powi(14) * 0.35,
+    turn: F32(id % 44),
+  })
+
+  Rocks { shown: gpu.Buffer.of(shown), goals: gpu.Buffer.of(goals) }
+}
+
+fn goal_of(stone: Stone) -> Goal {
+  Goal { place: lattice.center_of(stone.cell), lichen: F32(stone.lichen) / full_lichen }
+}
+
+// Each rock lies a little off its cell's center, which hides the honeycomb.
+fn offset_of(kind: F32) -> Vec2 { direction(kind * 300) * 0.2 }
+
+pub fn Rocks.follow(edit self, stones: Stones) { @goals = gpu.Buffer.of(stones.all.map(goal_of)) }
+
+// A rock with a short way to go slides, and one with a long way is thrown.
+pub fn Rocks.glide(edit self, seconds: F32) {
+  share = 1 - exp(-seconds * 6)
+  @shown.each((id, edit rock) => {
+    goal = @goals.items()[id]
+    way = lattice.way(rock.place, goal.place + offset_of(rock.kind))
+    rock.place = lattice.wrapped(rock.place + way * share)
+    rock.turn += min(way.length(), 6) * share * (rock.kind - 0.5) * 2
+    rock.lift = mix(rock.lift, min(way.length() * 0.3, 3), saturate(share * 3))
+    rock.lichen = mix(rock.lichen, goal.lichen, share)
+  })
+}
+
+pub fn Rocks.draw(self, edit pass: RenderPass, camera: Camera, sky: Sky) {
+  pass.draw_quads(
+    @shown,
+    :multiply,
+    rock => Quad.square(camera.nearest(rock.shadow_place(sky)), rock.radius * 1.5),
+    (pixel, rock) => shadow(pixel.uv * 2 - 1, 1 / (1 + rock.lift * 0.3)),
+  )
+  pass.draw_quads(
+    @shown,
+    :alpha,
+    rock => Quad.square(camera.nearest(rock.place), rock.radius * (1.4 + rock.lift * 0.3)),
+    (pixel, rock) => rock.color_at((pixel.uv * 2 - 1) * 1.4, pixel.position_2d(), sky),
+  )
+}
+
+fn Rock.shadow_place(self, sky: Sky) -> Vec2 {
+  @place - sky.sunward.xy() / sky.sunward.z * (@radius * 0.45 + @lift)
+}
+
+fn shadow(at: Vec2, depth: F32) -> Rgba {
+  white.mix(rgb(0.32, 0.36, 0.5), smoothstep(1, 0.45, at.length()) * depth).opaque()
+}
+
+// `at` is measured from the rock's center, in radii.
+fn Rock.color_at(self, at: Vec2, place: Vec2, sky: Sky) -> Rgba? {
+  (reach, normal) = @surface(at)
+  cover = saturate((1 - reach) * @radius / sky.pixel + 0.5)
+  if cover <= 0 { return none }
+
+  // The markings turn with the rock.
+  mark = at.rotate(direction(-@turn)) + @kind * 200
+  bare = mineral(@kind) * (0.82 + noise(mark * 4) * 0.36)
+  color = with_lichen(bare, @lichen, @kind, mark) * (1 - smoothstep(0.72, 1.05, reach) * 0.5)
+  (color * sky.light(place, normal, 1)).with_alpha(cover)
+}
+
+const faces = 6
+
+// A rock is a flat top with sloping faces round it. This gives how far out a point is, which is 1
+// at the outline, and the way that the surface faces there. The high power rounds the corners.
+fn Rock.surface(self, at: Vec2) -> (F32, Vec3) {
+  var total: F32 = 0.000001, outward = Vec2.zero()
+  for face in 0..faces {
+    quirk = direction((@kind + 1) * F32(face + 1) * 77)
+    facing = direction(@turn + (F32(face) + quirk.x * 0.3) * tau / faces)
+    weight = max(at.dot(facing) / (0.9 + quirk.y * 0.17), 0).powi(12)
+    total += weight
+    outward += facing * weight
+  }
+
+  reach = total.pow(1.0 / 12)
+  top = direction(@turn * 3) * 0.25
+  (reach, Vec3.of(top.mix(outward / total, smoothstep(0.45, 0.7, reach)), 0.95).normalize_or_zero())
+}
+
+// Most are pale limestone, with some slate and some rusty sandstone among them.
+fn mineral(kind: F32) -> Rgb {
+  rgb(0.24, 0.26, 0.3)
+    .mix(rgb(0.66, 0.64, 0.61), smoothstep(0, 0.7, kind))
+    .mix(rgb(0.56, 0.44, 0.36), smoothstep(0.88, 1, kind))
+}
+
+// Lichen starts as pale green spots, and turns yellow and then orange as it spreads.
+fn with_lichen(bare: Rgb, lichen: F32, kind: F32, mark: Vec2) -> Rgb {
+  spots = noise(mark * 1.7) * 0.7 + noise(mark * 6) * 0.3
+  age = lichen * (0.75 + direction(kind * 500).x * 0.35)
+  color = rgb(0.42, 0.56, 0.3)
+    .mix(rgb(0.72, 0.58, 0.06), smoothstep(0.15, 0.5, age))
+    .mix(rgb(0.85, 0.22, 0.02), smoothstep(0.5, 0.95, age))
+  bare.mix(color, smoothstep(0, 0.08, saturate(lichen).pow(0.4) * 0.62 - spots))
+}

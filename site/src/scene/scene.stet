@@ -1,0 +1,42 @@
+// All that's drawn. It follows the field and never changes it, so it can be made again whenever the
+// browser takes the GPU away.
+import browser
+import graphics { Frame }
+import shading { Rgb, black, exp, rgb, transparent, vec2 }
+import ../rules/field { Field }
+import ./camera { Camera }
+import ./rocks { Rocks }
+import ./sky { Sky }
+
+pub type Scene { rocks: Rocks, time: F64 = 0.0 }
+
+pub fn Scene.new(field: Field) -> Scene { Scene { rocks: Rocks(field.stones) } }
+
+// Call this when the field has changed.
+pub fn Scene.follow(edit self, field: Field) { @rocks.follow(field.stones) }
+
+pub fn Scene.step(edit self, seconds: F32) {
+  @time += seconds
+  @rocks.glide(seconds)
+}
+
+pub fn Scene.draw(self, canvas: HTMLCanvasElement, camera: Camera, phase: F32) {
+  var frame = Frame.new(canvas)
+  view = camera.view(vec2(F32(frame.width), F32(frame.height)))
+  sky = Sky(phase, F32(@time), view.size.y / F32(frame.height))
+  picture = frame.render_to_texture(frame.width, frame.height, transparent, (edit pass) => {
+    pass.camera = view
+    pass.fill(_ => rgb(0.12, 0.09, 0.06))
+    @rocks.draw(edit pass, camera, sky)
+  })
+
+  frame.render_to_screen(black, (edit pass) => pass.fill(pixel => {
+    vignette = 1.1 - (pixel.uv - 0.5).length_squared() * 0.7
+    develop(pixel.sample(picture, pixel.uv).rgb() * vignette)
+  }))
+}
+
+// Deepens the shadows, and lets bright light fade to white without clipping.
+fn develop(light: Rgb) -> Rgb {
+  light.map(amount => (1 - exp(-1.6 * max(amount, 0))).pow(1.25))
+}

@@ -1,0 +1,53 @@
+// The light and the look of the season. Everything is lit by this, so that it seems one place.
+import math { tau }
+import shading {
+  Rgb, Vec2, Vec3, abs, cos, direction, fract, noise, rgb, saturate, sin, smoothstep, vec2,
+}
+
+// `sunward` points at the sun, and `skylight` is what reaches the shade. Each season's share runs
+// from 0 to 1. `time` is in seconds, and `pixel` is the width of a pixel in cells.
+pub data Sky {
+  sunward: Vec3,
+  sunlight: Rgb,
+  skylight: Rgb,
+  autumn: F32,
+  winter: F32,
+  spring: F32,
+  summer: F32,
+  time: F32,
+  pixel: F32,
+}
+
+// `phase` goes from 0 to 1 in a year, from the first frost.
+pub fn Sky.new(phase: F32, time: F32, pixel: F32) -> Sky {
+  (autumn, winter) = (nearness(phase, 0), nearness(phase, 0.29))
+  (spring, summer) = (nearness(phase, 0.56), nearness(phase, 0.77))
+  bearing = direction(-2.3 + cos(phase * tau) * 0.5)
+  Sky {
+    sunward: Vec3.of(bearing, 0.7 + summer * 0.25 - winter * 0.2).normalize_or_zero(),
+    sunlight: rgb(1.9, 1.7, 1.35)
+      .mix(rgb(2.3, 1.6, 0.95), autumn)
+      .mix(rgb(0.42, 0.4, 0.56), winter),
+    skylight: rgb(0.3, 0.37, 0.5).mix(rgb(0.07, 0.13, 0.32), winter),
+    autumn,
+    winter,
+    spring,
+    summer,
+    time,
+    pixel,
+  }
+}
+
+fn nearness(phase: F32, peak: F32) -> F32 {
+  smoothstep(0.22, 0.04, abs(fract(phase - peak + 0.5) - 0.5))
+}
+
+// The light on a surface. `openness` is 0 in full shadow.
+pub fn Sky.light(self, place: Vec2, normal: Vec3, openness: F32) -> Rgb {
+  sun = saturate(normal.dot(@sunward)) * openness * @through_clouds(place)
+  @sunlight * sun + @skylight * (0.45 + normal.z * 0.55)
+}
+
+fn Sky.through_clouds(self, place: Vec2) -> F32 {
+  1 - 0.45 * smoothstep(0.5, 0.85, noise(place * 0.016 + vec2(-0.05, 0.02) * @time))
+}
