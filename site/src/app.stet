@@ -2,18 +2,23 @@
 import browser
 import gpu
 import graphics
+import site
 import ./scene/camera { Camera }
 import ./scene/scene { Scene }
-import ./world
+import ./world { World }
+
+const config = site.Config { wasm: ["site/src/engine"] }
 
 var screen: HTMLCanvasElement? = none
 var has_gpu: Bool? = none
+var gpus_found = 0
 
 // A browser may take its GPU away, as after a long sleep, and then have none for a while.
 task find_gpu {
   loop {
     @has_gpu = await gpu.start()
     if @has_gpu == true {
+      @gpus_found += 1
       await gpu.lost()
       @has_gpu = none
     }
@@ -22,18 +27,30 @@ task find_gpu {
   }
 }
 
+// The world outlasts any one GPU, and a scene doesn't.
 task play {
-  run while @has_gpu == true and @screen is some(canvas)
+  run while @gpus_found > 0 and @screen is some(canvas)
 
-  var scene = Scene(world.field)
+  var world = World()
+  loop {
+    if @has_gpu == true { await show(edit world, canvas) }
+    await sleep(100ms)
+  }
+}
+
+// Runs frames until the GPU is lost.
+fn show(edit world: World, canvas: HTMLCanvasElement) {
+  this_gpu = @gpus_found
+  var scene = Scene(world.engine)
   var last_frame = await Window.next_frame()
   loop {
     now = await Window.next_frame()
+    if @has_gpu != true or @gpus_found != this_gpu { return }
 
     // A hidden tab gets no frames, so the gap is limited.
     seconds = min(now - last_frame, 100.0) / 1000.0
     last_frame = now
-    if world.advance(seconds) { scene.follow(world.field) }
+    if world.advance(seconds) { scene.follow(world.engine) }
     scene.step(F32(seconds))
     graphics.resize_to_display(canvas)
     scene.draw(canvas, Camera {}, F32(world.phase()))

@@ -1,5 +1,6 @@
 import shading { Vec2, vec2 }
 import test_tabs { BrowserTab, TestColor, css, open_blank_tab, open_tab, wait }
+import ./engine { first_field }
 import ./rules/lattice { center_of }
 
 with test_tabs
@@ -51,7 +52,7 @@ test "a browser without WebGPU is told so" {
 
 test "pale stones are drawn where the rules have them, on darker soil" {
   set_time_limit(3m)
-  field = world.first_field()
+  field = first_field()
   tab = open_field()
   look(tab)
   stone = color_of(tab, field.stones.all.map(stone => center_of(stone.cell)))

@@ -1,8 +1,9 @@
 // How plots act on their neighbors. Ice sucks water toward itself, so ground that has heaved gets
 // damper and heaves more, while the ground around it dries. That breaks an even field into domes.
-import ./lattice { Cell, Direction, cell_count, neighbor }
-import ./plot { Plot, damp, full, heaves_only_if_damp_and_freezing }
+import ./lattice { cell_count }
+import ./plot { Level, Plot, damp, full, heaves_only_if_damp_and_freezing }
 import ./seasons { Temperature }
+import ./seepage { Sponges }
 import ./slope { Slope }
 
 pub type Rain = Int where 0 <= it <= 100
@@ -24,17 +25,6 @@ pub fn Setting.mire(self) -> Int { damp + (damp - @clinging_water()) * 2 / 3 }
 // ticks. These and the suction set the size of the rings.
 const dome_ticks = 60
 const water_ticks = 300
-const suction = 80
-const most_suction = 7000
-
-// What the slope does between a plot and one neighbor. `lean` is the thousandths of the difference
-// in their domes that's passed on in a tick, and it's more from uphill, so domes creep down.
-data Link { direction: Direction, ease: Int, lean: Int }
-
-fn Link.new(direction: Direction, slope: Slope) -> Link {
-  ease = slope.ease(direction)
-  Link { direction, ease, lean: ease * 14 / 10 - slope.fall(direction) / 10 }
-}
 
 // The ground one tick later.
 pub fn step(plots: [Plot], is_stony: [Bool], air: Temperature, setting: Setting) -> List<Plot> {
@@ -44,41 +34,39 @@ pub fn step(plots: [Plot], is_stony: [Bool], air: Temperature, setting: Setting)
     heaves_only_if_damp_and_freezing(plots[cell], result[cell], air)
   }
 
-  links = Direction.all.map(direction => Link(direction, setting.slope))
-  (clinging, usual) = (setting.clinging_water(), setting.usual_water())
+  chills = seepage.evening_out(plots.map(plot => F32(plot.frost)), _ => 1.0 / 6)
+  domes = plots.map(plot => F32(plot.dome))
+  lifts = dome_lifts(domes, setting.slope)
+  inflows = water_inflows(plots, domes, setting)
   List.filled_by(cell_count, cell => {
-    around = look_around(plots, cell, links, clinging)
     var next = plots[cell]
-    next.freeze_or_thaw(air, is_stony[cell], around.frost)
-    next.water = (next.water + around.inflow + (usual - next.water) / water_ticks).clamp(0, full)
-    next.dome = (next.dome + around.lift + (next.heave - next.dome) / dome_ticks).clamp(0, full)
+    next.freeze_or_thaw(air, is_stony[cell], plus(next.frost, chills[cell]))
+    next.water = plus(next.water, inflows[cell])
+    next.dome = plus(next.dome, lifts[cell] + F32(next.heave - next.dome) / dome_ticks)
     next
   })
 }
 
-// The neighbors' mean frost, the water that they give a plot, and how far they lift its dome.
-data Around { frost: Int, inflow: Int, lift: Int }
+fn plus(level: Level, change: F32) -> Level { (F32(level) + change + 0.5).to_int_clamped(0, full) }
 
-fn look_around(plots: [Plot], cell: Cell, links: [Link], clinging: Int) -> Around {
-  here = plots[cell]
-  var frost = 0, inflow = 0, lift = 0
-  for link in links {
-    there = plots[neighbor(cell, link.direction)]
-    frost += there.frost
-    lift += (there.dome - here.dome) * link.lean
-    inflow += (there.water - here.water) * link.ease * 120
-    inflow += if here.dome > there.dome {
-      sucked(there, here, clinging)
-    } else {
-      -sucked(here, there, clinging)
-    }
-  }
-
-  Around { frost: frost / 6, inflow: inflow / 100_000, lift: lift / 1000 }
+// How far each plot's neighbors lift it. Those uphill count for more, so domes creep down a slope.
+fn dome_lifts(domes: [F32], slope: Slope) -> List<F32> {
+  seepage.evening_out(
+    domes,
+    direction => F32(14 * slope.ease(direction) - slope.fall(direction)) / 10_000,
+  )
 }
 
-// The water that a higher plot draws from a lower one, in hundred-thousandths of a level.
-fn sucked(lower: Plot, higher: Plot, clinging: Int) -> Int {
-  free_to_move = max(lower.water - clinging, 0) * (full - higher.water) / full
-  free_to_move * min((higher.dome - lower.dome) * suction, most_suction)
+// Water soaks outward, is sucked toward the domes, and is topped up or drained away.
+fn water_inflows(plots: [Plot], domes: [F32], setting: Setting) -> List<F32> {
+  (clinging, usual) = (setting.clinging_water(), F32(setting.usual_water()))
+  water = plots.map(plot => F32(plot.water))
+  soaked = seepage.evening_out(water, direction => F32(12 * setting.slope.ease(direction)) / 10_000)
+  free = plots.map(plot => F32(max(plot.water - clinging, 0)))
+  room = water.map(level => 1 - level / full)
+  sucked = Sponges { dome: domes, water: free, room }.suction()
+  List.filled_by(
+    cell_count,
+    cell => soaked[cell] + sucked[cell] + (usual - water[cell]) / water_ticks,
+  )
 }

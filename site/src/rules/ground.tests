@@ -22,6 +22,6 @@ test "a dome spreads most downhill, and least across the slope" {
   var plots = even_ground()
   plots[middle].dome = 3000
   plots = step(plots, List.filled(cell_count, false), 0, Setting { slope: Slope { x: 80 } })
-  across = neighbor(middle, :south_east)
+  across = lattice.neighbor(middle, :south_east)
   expect plots[middle + 1].dome > plots[middle - 1].dome > plots[across].dome
 }

@@ -7,7 +7,7 @@ import shading {
   white,
 }
 import ../rules/lattice
-import ../rules/stones { Stone, Stones, full_lichen }
+import ../rules/stones { Stone, full_lichen }
 import ./camera { Camera }
 import ./sky { Sky }
 
@@ -20,8 +20,8 @@ data Goal { place: Vec2, lichen: F32 }
 
 pub type Rocks { shown: gpu.Buffer<Rock>, goals: gpu.Buffer<Goal> }
 
-pub fn Rocks.new(stones: Stones) -> Rocks {
-  goals = stones.all.map(goal_of)
+pub fn Rocks.new(stones: [Stone]) -> Rocks {
+  goals = stones.map(goal_of)
   shown = List.filled_by(goals.size, id => Rock {
     place: goals[id].place + offset_of(random(id)),
     lichen: goals[id].lichen,
@@ -41,7 +41,7 @@ fn goal_of(stone: Stone) -> Goal {
 // Each rock lies a little off its cell's center, which hides the honeycomb.
 fn offset_of(kind: F32) -> Vec2 { direction(kind * 300) * 0.2 }
 
-pub fn Rocks.follow(edit self, stones: Stones) { @goals = gpu.Buffer.of(stones.all.map(goal_of)) }
+pub fn Rocks.follow(edit self, stones: [Stone]) { @goals = gpu.Buffer.of(stones.map(goal_of)) }
 
 // A rock with a short way to go slides, and one with a long way is thrown.
 pub fn Rocks.glide(edit self, seconds: F32) {

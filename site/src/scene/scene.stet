@@ -3,17 +3,17 @@
 import browser
 import graphics { Frame }
 import shading { Rgb, black, exp, rgb, transparent, vec2 }
-import ../rules/field { Field }
+import ../engine { Engine }
 import ./camera { Camera }
 import ./rocks { Rocks }
 import ./sky { Sky }
 
 pub type Scene { rocks: Rocks, time: F64 = 0.0 }
 
-pub fn Scene.new(field: Field) -> Scene { Scene { rocks: Rocks(field.stones) } }
+pub fn Scene.new(engine: Engine) -> Scene { Scene { rocks: Rocks(engine.stones()) } }
 
 // Call this when the field has changed.
-pub fn Scene.follow(edit self, field: Field) { @rocks.follow(field.stones) }
+pub fn Scene.follow(edit self, engine: Engine) { @rocks.follow(engine.stones()) }
 
 pub fn Scene.step(edit self, seconds: F32) {
   @time += seconds

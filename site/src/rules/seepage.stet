@@ -1,0 +1,73 @@
+// What passes between neighbors, worked out for the whole field at once. This is most of a tick's
+// work, so it's written as plain loops over F32s, which the compiler vectorizes.
+import ./lattice { Direction, cell_count }
+
+// For each cell, what it gains as its level evens out with its neighbors'. `share` is how much of
+// the difference passes in each direction.
+pub fn evening_out(levels: [F32], share: fn(Direction) -> F32) -> List<F32> {
+  padded = Padded(levels)
+  var gains = List.filled(cell_count, F32(0))
+  for direction in Direction.all {
+    add_differences(edit gains, levels, padded.toward(direction), share(direction))
+  }
+
+  gains
+}
+
+simd fn add_differences(edit gains: [F32], here: [F32], there: [F32], share: F32) {
+  require gains.size == here.size == there.size
+
+  for cell in 0..gains.size { gains[cell] += (there[cell] - here[cell]) * share }
+}
+
+// For each cell, its dome's height, the water that's free to leave it, and the fraction of it that
+// has room for more.
+pub data Sponges { dome: [F32], water: [F32], room: [F32] }
+  where dome.size == water.size == room.size
+
+// For each cell, the water that it sucks from lower neighbors, less what higher ones suck from it.
+pub fn Sponges.suction(self) -> List<F32> {
+  (dome, water, room) = (Padded(@dome), Padded(@water), Padded(@room))
+  var gains = List.filled(cell_count, F32(0))
+  for direction in Direction.all {
+    neighbors = Sponges {
+      dome: dome.toward(direction),
+      water: water.toward(direction),
+      room: room.toward(direction),
+    }
+
+    add_suction(edit gains, self, neighbors)
+  }
+
+  gains
+}
+
+// The share of a cell's water that a neighbor takes for each level that it's higher, and the most.
+const pull: F32 = 0.0008
+const most_pull: F32 = 0.07
+
+simd fn add_suction(edit gains: [F32], here: Sponges, there: Sponges) {
+  require gains.size == here.dome.size == there.dome.size
+
+  for cell in 0..gains.size {
+    rise = here.dome[cell] - there.dome[cell]
+    (inward, outward) = (there.water[cell] * here.room[cell], here.water[cell] * there.room[cell])
+    gains[cell] += (rise * pull).clamp(-most_pull, most_pull)
+      * (if rise > 0 { inward } else { outward })
+  }
+}
+
+const longest_stride = Direction.south_east.stride
+
+// The levels with each end repeated beyond the other, so that any direction's neighbors are a
+// slice.
+type Padded { levels: List<F32> }
+
+fn Padded.new(levels: [F32]) -> Padded {
+  Padded { levels: levels[cell_count - longest_stride..] + levels + levels[..longest_stride] }
+}
+
+// For each cell, its neighbor's level.
+fn Padded.toward(self, direction: Direction) -> [F32] {
+  @levels[longest_stride + direction.stride..][..cell_count]
+}
