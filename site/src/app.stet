@@ -48,7 +48,7 @@ fn show(edit world: World, canvas: HTMLCanvasElement) {
     if @has_gpu != true or @gpus_found != this_gpu { return }
 
     // A hidden tab gets no frames, so the gap is limited.
-    seconds = min(now - last_frame, 100.0) / 1000.0
+    seconds = min(now - last_frame, 250.0) / 1000.0
     last_frame = now
     if world.advance(seconds) { scene.follow(world.engine) }
     scene.step(F32(seconds))

@@ -1,7 +1,11 @@
 import shading { Vec2, vec2 }
 import test_tabs { BrowserTab, TestColor, css, open_blank_tab, open_tab, wait }
 import ./engine { first_field }
+import ./rules/field { Field }
+import ./rules/ground { Setting }
 import ./rules/lattice { center_of }
+import ./rules/plot { Plot }
+import ./rules/stones { Stone }
 
 with test_tabs
 
@@ -13,16 +17,16 @@ fn open_field() -> BrowserTab {
   tab = open_blank_tab()
   tab.add_gpu()
   tab.resize(640, 400)
-  tab.set_frame_rate(10)
+  tab.set_frame_rate(4)
   tab.set_gpu_drawing(false)
   tab.visit("/")
   tab
 }
 
-// Drawing is slow in a test, so it's only on for the frames that are looked at.
+// Drawing is slow in a test, so it's only on for the frame that is looked at.
 fn look(tab: BrowserTab) {
   tab.set_gpu_drawing(true)
-  wait(200ms)
+  wait(250ms)
   tab.set_gpu_drawing(false)
 }
 
@@ -50,16 +54,55 @@ test "a browser without WebGPU is told so" {
   expect open_tab("/").is_visible("This page needs WebGPU.")
 }
 
-test "pale stones are drawn where the rules have them, on darker soil" {
-  set_time_limit(3m)
-  field = first_field()
-  tab = open_field()
+// The field that the page has after this many ticks, if it's left alone.
+fn field_after(ticks: Int) -> Field {
+  var field = first_field()
+  for _ in 0..ticks { field.step(Setting {}) }
+  field
+}
+
+fn stones_where(field: Field, is_wanted: fn(Stone) -> Bool) -> List<Vec2> {
+  field.stones.all.filter(is_wanted).map(stone => center_of(stone.cell))
+}
+
+// Only soil that has no stone beside it counts, since a rock may overhang its cell.
+fn soil_where(field: Field, is_wanted: fn(Plot) -> Bool) -> List<Vec2> {
+  List
+    .filled_by(lattice.cell_count, cell => cell)
+    .filter(cell => not field.stones.is_stony[cell] and field.stones.count_around(cell) == 0)
+    .filter(cell => is_wanted(field.plots[cell]))
+    .map(cell => center_of(cell))
+}
+
+test "the first summer shows stones, lichen, moss, mud and pools where the rules have them" {
+  set_time_limit(5m)
+  (field, tab) = (field_after(0), open_field())
   look(tab)
-  stone = color_of(tab, field.stones.all.map(stone => center_of(stone.cell)))
-  cells = List.filled_by(lattice.cell_count, cell => cell)
-  soil = color_of(
-    tab,
-    cells.filter(cell => not field.stones.is_stony[cell]).map(cell => center_of(cell)),
-  )
-  expect stone.r > soil.r + 35
+  bare = color_of(tab, stones_where(field, stone => stone.lichen < 20))
+  expect bare.r > 130 and (bare.r - bare.b).abs() < 20
+  oldest = color_of(tab, stones_where(field, stone => stone.lichen > 480))
+  expect oldest.r > 150 and oldest.r > oldest.b + 50
+  moss = color_of(tab, soil_where(field, plot => plot.water < 600))
+  expect moss.g > moss.r + 10 and moss.g > moss.b + 30
+  mud = color_of(tab, soil_where(field, plot => 2000 < plot.water < 3500))
+  expect 150 > mud.r > mud.g + 10 > mud.b + 20
+  pool = color_of(tab, soil_where(field, plot => plot.water > 7000))
+  expect pool.b > pool.r + 30
+}
+
+test "the moss turns red, hoar creeps out from the stones, and then snow lies" {
+  set_time_limit(5m)
+  (field, tab) = (field_after(38), open_field())
+  wait(9s)
+  look(tab)
+  open_moss = soil_where(field, plot => plot.water < 600 and plot.frost < 1400)
+  moss = color_of(tab, open_moss)
+  expect moss.r > moss.g + 25
+  frosted = color_of(tab, soil_where(field, plot => plot.water < 600 and plot.frost > 2000))
+  expect frosted.b > moss.b + 10
+
+  wait(8s)
+  look(tab)
+  snow = color_of(tab, open_moss)
+  expect snow.r > 170 and snow.b >= snow.r
 }

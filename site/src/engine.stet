@@ -2,6 +2,7 @@
 // and the page reaches it through these functions.
 import ./rules/field { Field }
 import ./rules/ground { Setting }
+import ./rules/plot { full }
 import ./rules/seasons { Tick, ticks_in_year }
 import ./rules/stones { Stone }
 
@@ -10,7 +11,7 @@ pub unique type Engine { field: Field }
 // A visitor arrives in summer, at a field that the frost has already worked on.
 pub fn first_field() -> Field {
   var young = Field(1)
-  for _ in 0..14 * ticks_in_year + 66 { young.step(Setting {}) }
+  for _ in 0..14 * ticks_in_year + 70 { young.step(Setting {}) }
   young
 }
 
@@ -21,3 +22,15 @@ export fn Engine.step(edit self, setting: Setting) { @field.step(setting) }
 export fn Engine.tick(self) -> Tick { @field.tick }
 
 export fn Engine.stones(self) -> List<Stone> { @field.stones.all }
+
+// Each cell's levels, from 0 to 1. Lists of numbers are much quicker to hand over than records.
+pub data Survey { frost: List<F32>, water: List<F32>, dome: List<F32>, stoniness: List<F32> }
+
+export fn Engine.survey(self) -> Survey {
+  Survey {
+    frost: @field.plots.map(plot => F32(plot.frost) / full),
+    water: @field.plots.map(plot => F32(plot.water) / full),
+    dome: @field.plots.map(plot => F32(plot.dome) / full),
+    stoniness: @field.stones.is_stony.map(is_stony => F32(Int(is_stony))),
+  }
+}

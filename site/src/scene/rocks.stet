@@ -113,17 +113,17 @@ fn Rock.surface(self, at: Vec2) -> (F32, Vec3) {
 
 // Most are pale limestone, with some slate and some rusty sandstone among them.
 fn mineral(kind: F32) -> Rgb {
-  rgb(0.24, 0.26, 0.3)
-    .mix(rgb(0.66, 0.64, 0.61), smoothstep(0, 0.7, kind))
-    .mix(rgb(0.56, 0.44, 0.36), smoothstep(0.88, 1, kind))
+  rgb(0.16, 0.18, 0.22)
+    .mix(rgb(0.5, 0.5, 0.5), smoothstep(0, 0.7, kind))
+    .mix(rgb(0.44, 0.34, 0.28), smoothstep(0.88, 1, kind))
 }
 
 // Lichen starts as pale green spots, and turns yellow and then orange as it spreads.
 fn with_lichen(bare: Rgb, lichen: F32, kind: F32, mark: Vec2) -> Rgb {
   spots = noise(mark * 1.7) * 0.7 + noise(mark * 6) * 0.3
   age = lichen * (0.75 + direction(kind * 500).x * 0.35)
-  color = rgb(0.42, 0.56, 0.3)
-    .mix(rgb(0.72, 0.58, 0.06), smoothstep(0.15, 0.5, age))
-    .mix(rgb(0.85, 0.22, 0.02), smoothstep(0.5, 0.95, age))
-  bare.mix(color, smoothstep(0, 0.08, saturate(lichen).pow(0.4) * 0.62 - spots))
+  color = rgb(0.28, 0.44, 0.2)
+    .mix(rgb(0.58, 0.44, 0.03), smoothstep(0.15, 0.5, age))
+    .mix(rgb(0.75, 0.16, 0.015), smoothstep(0.5, 0.95, age))
+  bare.mix(color, smoothstep(0, 0.08, saturate(lichen).pow(0.45) * 0.76 - spots))
 }

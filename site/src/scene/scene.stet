@@ -2,31 +2,40 @@
 // browser takes the GPU away.
 import browser
 import graphics { Frame }
-import shading { Rgb, black, exp, rgb, transparent, vec2 }
+import shading { Rgb, black, exp, transparent, vec2 }
 import ../engine { Engine }
 import ./camera { Camera }
 import ./rocks { Rocks }
 import ./sky { Sky }
+import ./soil
+import ./terrain { Terrain }
 
-pub type Scene { rocks: Rocks, time: F64 = 0.0 }
+pub type Scene { rocks: Rocks, terrain: Terrain, time: F64 = 0.0 }
 
-pub fn Scene.new(engine: Engine) -> Scene { Scene { rocks: Rocks(engine.stones()) } }
+pub fn Scene.new(engine: Engine) -> Scene {
+  Scene { rocks: Rocks(engine.stones()), terrain: Terrain(engine.survey()) }
+}
 
 // Call this when the field has changed.
-pub fn Scene.follow(edit self, engine: Engine) { @rocks.follow(engine.stones()) }
+pub fn Scene.follow(edit self, engine: Engine) {
+  @rocks.follow(engine.stones())
+  @terrain.follow(engine.survey())
+}
 
 pub fn Scene.step(edit self, seconds: F32) {
   @time += seconds
   @rocks.glide(seconds)
+  @terrain.ease(seconds)
 }
 
 pub fn Scene.draw(self, canvas: HTMLCanvasElement, camera: Camera, phase: F32) {
   var frame = Frame.new(canvas)
   view = camera.view(vec2(F32(frame.width), F32(frame.height)))
   sky = Sky(phase, F32(@time), view.size.y / F32(frame.height))
+  maps = @terrain.maps(edit frame)
   picture = frame.render_to_texture(frame.width, frame.height, transparent, (edit pass) => {
     pass.camera = view
-    pass.fill(_ => rgb(0.12, 0.09, 0.06))
+    pass.fill(pixel => soil.color_at(pixel.position_2d(), maps, sky))
     @rocks.draw(edit pass, camera, sky)
   })
 

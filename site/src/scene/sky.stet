@@ -5,15 +5,18 @@ import shading {
 }
 
 // `sunward` points at the sun, and `skylight` is what reaches the shade. Each season's share runs
-// from 0 to 1. `time` is in seconds, and `pixel` is the width of a pixel in cells.
+// from 0 to 1, and so do the `hoar` on frozen ground, the lying `snow` and the `melt` that it
+// leaves. `time` is in seconds, and `pixel` is the width of a pixel in cells.
 pub data Sky {
   sunward: Vec3,
   sunlight: Rgb,
   skylight: Rgb,
   autumn: F32,
   winter: F32,
-  spring: F32,
   summer: F32,
+  hoar: F32,
+  snow: F32,
+  melt: F32,
   time: F32,
   pixel: F32,
 }
@@ -21,7 +24,7 @@ pub data Sky {
 // `phase` goes from 0 to 1 in a year, from the first frost.
 pub fn Sky.new(phase: F32, time: F32, pixel: F32) -> Sky {
   (autumn, winter) = (nearness(phase, 0), nearness(phase, 0.29))
-  (spring, summer) = (nearness(phase, 0.56), nearness(phase, 0.77))
+  summer = nearness(phase, 0.8)
   bearing = direction(-2.3 + cos(phase * tau) * 0.5)
   Sky {
     sunward: Vec3.of(bearing, 0.7 + summer * 0.25 - winter * 0.2).normalize_or_zero(),
@@ -31,8 +34,10 @@ pub fn Sky.new(phase: F32, time: F32, pixel: F32) -> Sky {
     skylight: rgb(0.3, 0.37, 0.5).mix(rgb(0.07, 0.13, 0.32), winter),
     autumn,
     winter,
-    spring,
     summer,
+    hoar: smoothstep(0.48, 0.36, phase),
+    snow: smoothstep(0.14, 0.34, phase) * smoothstep(0.74, 0.52, phase),
+    melt: smoothstep(0.54, 0.68, phase) * smoothstep(0.97, 0.7, phase),
     time,
     pixel,
   }
