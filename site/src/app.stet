@@ -3,6 +3,8 @@ import browser
 import gpu
 import graphics
 import site
+import widgets/tooltips { Tooltips }
+import ./controls/calendar { Calendar }
 import ./scene/camera { Camera }
 import ./scene/scene { Scene }
 import ./world { World }
@@ -51,19 +53,23 @@ fn show(edit world: World, canvas: HTMLCanvasElement) {
     seconds = min(now - last_frame, 250.0) / 1000.0
     last_frame = now
     if world.advance(seconds) { scene.follow(world.engine) }
-    scene.step(F32(seconds))
-    graphics.resize_to_display(canvas)
-    scene.draw(canvas, Camera {}, F32(world.phase()))
+    scene.step(F32(seconds), F32(calendar.wheel.speed))
+    graphics.resize_to_display(canvas, most_pixels: 2_500_000)
+    scene.draw(canvas, Camera {}, calendar.wheel.years)
   }
 }
 
 view Page() {
-  <main>
+  <main class="dark">
     <canvas
       role="img"
       aria-label="Arctic ground seen from above, where frost sorts the stones into rings."
       on.mount={@screen = element}
     ></canvas>
-    if @has_gpu == false { <p role="alert">"This page needs WebGPU."</p> }
+    <div class="controls">
+      <Calendar/>
+    </div>
+    if @has_gpu == false { <p class="notice" role="alert">"This page needs WebGPU."</p> }
+    <Tooltips/>
   </main>
 }

@@ -106,3 +106,46 @@ test "the moss turns red, hoar creeps out from the stones, and then snow lies" {
   snow = color_of(tab, open_moss)
   expect snow.r > 170 and snow.b >= snow.r
 }
+
+fn date_on(tab: BrowserTab) -> List<Text> { tab.texts(css(".hub > *")) }
+
+test "the buttons pause and hurry the years, and dragging the wheel brings the winter" {
+  set_time_limit(5m)
+  tab = open_field()
+  tab.click("Pause")
+  wait(20s)
+  expect date_on(tab) == ["Summer", "Year 15"]
+
+  tab.point_at(css(".wheel"), 52.0, 10.0)
+  tab.pointer_down()
+  tab.point_at(css(".wheel"), 94.0, 52.0)
+  tab.point_at(css(".wheel"), 22.0, 82.0)
+  wait(3s)
+  tab.pointer_up()
+  expect date_on(tab) == ["Winter", "Year 16"]
+  look(tab)
+  open_ground = soil_where(first_field(), plot => plot.water < 600)
+  snow = color_of(tab, open_ground)
+  expect snow.b > 140 and snow.b > snow.r + 40
+
+  // Hurried winters don't flash.
+  tab.click("Hurry")
+  wait(2750ms)
+  look(tab)
+  expect date_on(tab) == ["Winter", "Year 19"]
+  moss = color_of(tab, open_ground)
+  expect moss.g > moss.b + 30
+}
+
+test "the field is drawn again after the GPU is lost, with its years kept" {
+  set_time_limit(5m)
+  tab = open_field()
+  tab.click("Hurry")
+  wait(2s)
+  tab.click("Pause")
+  tab.lose_gpu()
+  wait(10s)
+  look(tab)
+  expect date_on(tab) == ["Summer", "Year 17"]
+  expect color_of(tab, stones_where(field_after(192), _ => true)).r > 140
+}

@@ -1,24 +1,18 @@
-// The field, and the passing of its time.
-import ./engine { Engine }
+// The field, kept in step with the controls.
+import ./controls/calendar
+import ./engine { Engine, first_tick }
 import ./rules/ground { Setting }
 import ./rules/seasons { ticks_in_year }
 
-const ticks_a_second = 4.0
-
-pub type World { pub readonly engine: Engine, unspent: F64 = 0.0 }
+pub type World { pub readonly engine: Engine, ticks: Int = first_tick }
 
 pub fn World.new() -> World { World { engine: Engine() } }
 
-pub fn World.phase(self) -> F64 { (F64(@engine.tick()) + @unspent) / ticks_in_year }
-
 // Returns whether the field has changed.
 pub fn World.advance(edit self, seconds: F64) -> Bool {
-  @unspent += seconds * ticks_a_second
-  is_due = @unspent >= 1
-  while @unspent >= 1 {
-    @engine.step(Setting {})
-    @unspent -= 1
-  }
-
-  is_due
+  calendar.roll(seconds)
+  due = (calendar.wheel.years * ticks_in_year).round().to_int_clamped() - @ticks
+  for _ in 0..due { @engine.step(Setting {}) }
+  @ticks += due
+  due > 0
 }

@@ -2,7 +2,7 @@
 // browser takes the GPU away.
 import browser
 import graphics { Frame }
-import shading { Rgb, black, exp, transparent, vec2 }
+import shading { Rgb, black, exp, mix, smoothstep, transparent, vec2 }
 import ../engine { Engine }
 import ./camera { Camera }
 import ./rocks { Rocks }
@@ -10,7 +10,8 @@ import ./sky { Sky }
 import ./soil
 import ./terrain { Terrain }
 
-pub type Scene { rocks: Rocks, terrain: Terrain, time: F64 = 0.0 }
+// `blur` goes from 0 to 1 as the years fly by too fast to show each season.
+pub type Scene { rocks: Rocks, terrain: Terrain, time: F64 = 0.0, blur: F32 = 0 }
 
 pub fn Scene.new(engine: Engine) -> Scene {
   Scene { rocks: Rocks(engine.stones()), terrain: Terrain(engine.survey()) }
@@ -22,16 +23,17 @@ pub fn Scene.follow(edit self, engine: Engine) {
   @terrain.follow(engine.survey())
 }
 
-pub fn Scene.step(edit self, seconds: F32) {
+pub fn Scene.step(edit self, seconds: F32, years_a_second: F32) {
+  @blur = mix(@blur, smoothstep(0.15, 0.5, years_a_second), 1 - exp(-seconds * 3))
   @time += seconds
   @rocks.glide(seconds)
   @terrain.ease(seconds)
 }
 
-pub fn Scene.draw(self, canvas: HTMLCanvasElement, camera: Camera, phase: F32) {
+pub fn Scene.draw(self, canvas: HTMLCanvasElement, camera: Camera, years: F64) {
   var frame = Frame.new(canvas)
   view = camera.view(vec2(F32(frame.width), F32(frame.height)))
-  sky = Sky(phase, F32(@time), view.size.y / F32(frame.height))
+  sky = Sky(F32(years - years.floor()), @blur, F32(@time), view.size.y / F32(frame.height))
   maps = @terrain.maps(edit frame)
   picture = frame.render_to_texture(frame.width, frame.height, transparent, (edit pass) => {
     pass.camera = view

@@ -21,8 +21,17 @@ pub data Sky {
   pixel: F32,
 }
 
-// `phase` goes from 0 to 1 in a year, from the first frost.
-pub fn Sky.new(phase: F32, time: F32, pixel: F32) -> Sky {
+pub Sky is vector
+
+const high_summer = 0.82
+
+// `phase` goes from 0 to 1 in a year, from the first frost. Seasons that flew by would make the
+// screen flash, so `blur` fades them into a steady summer.
+pub fn Sky.new(phase: F32, blur: F32, time: F32, pixel: F32) -> Sky {
+  sky_in(phase, time, pixel) * (1 - blur * 0.92) + sky_in(high_summer, time, pixel) * (blur * 0.92)
+}
+
+fn sky_in(phase: F32, time: F32, pixel: F32) -> Sky {
   (autumn, winter) = (nearness(phase, 0), nearness(phase, 0.29))
   summer = nearness(phase, 0.8)
   bearing = direction(-2.3 + cos(phase * tau) * 0.5)

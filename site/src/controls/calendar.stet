@@ -1,0 +1,53 @@
+// The wheel on the page, and the buttons that set its pace.
+import icons { Icon }
+import ../engine { first_tick }
+import ../rules/seasons { ticks_in_year }
+import ./wheel { Pace, Wheel }
+
+pub var wheel = Wheel(F64(first_tick) / ticks_in_year)
+
+pub fn roll(seconds: F64) { @wheel.roll(seconds) }
+
+pub fn spin() { @wheel.spin() }
+
+pub fn set_pace(pace: Pace) { @wheel.set_pace(pace) }
+
+pub view Calendar() {
+  <section class="calendar" aria-label="Seasons">
+    <div
+      class="wheel dial"
+      data-tip="Spin clockwise to turn the seasons"
+      on.pointerdown={@wheel.grab(event.x - event.width / 2, event.y - event.height / 2)}
+      on.pointermove={@wheel.drag(event.x - event.width / 2, event.y - event.height / 2)}
+      on.pointerup={@wheel.let_go()}
+      on.pointercancel={@wheel.let_go()}
+    >
+      <div class="rim" style.rotate="{@wheel.years - @wheel.years.floor()}turn">
+        <Icon name={icons.leaf}/>
+        <Icon name={icons.snowflake}/>
+        <Icon name={icons.droplet}/>
+        <Icon name={icons.sun}/>
+      </div>
+      <p class="hub">
+        <strong>{@wheel.season().label}</strong>
+        <small>"Year {@wheel.years.to_int_clamped() + 1}"</small>
+      </p>
+    </div>
+    <div class="bar" role="group" aria-label="Pace">
+      <PaceButton pace={:still}><Icon name={icons.pause}/></PaceButton>
+      <PaceButton pace={:gentle}><Icon name={icons.play}/></PaceButton>
+      <PaceButton pace={:fast}><Icon name={icons.fast_forward}/></PaceButton>
+    </div>
+  </section>
+}
+
+view PaceButton(pace: Pace, children: view()) {
+  <button
+    aria-label={pace.label}
+    data-tip={pace.label}
+    aria-pressed={@wheel.pace == pace}
+    on.click={set_pace(pace)}
+  >
+    children()
+  </button>
+}

@@ -1,0 +1,70 @@
+// The wheel of the seasons, which makes one turn in a year. It's a flywheel on a ratchet, so a hand
+// can spin it forward but nothing turns it back.
+import math { tau }
+
+// Speeds are in years a second. The top one is as much as the rules can comfortably keep up with.
+const top_speed = 1.5
+
+// How the wheel turns when it's left alone.
+pub table Pace | speed: F64 | label: Str {
+  still        | 0.0        | "Pause"
+  gentle       | 1.0 / 24.0 | "Play"
+  fast         | 1.0        | "Hurry"
+}
+
+pub table Season | label: Str {
+  autumn         | "Autumn"
+  winter         | "Winter"
+  spring         | "Spring"
+  summer         | "Summer"
+}
+
+// `years` counts from a first frost. `bearing` is where a hand holds the wheel, and `lead` is how
+// far that hand is ahead of it, both in turns.
+pub type Wheel {
+  pub readonly years: F64,
+  pub readonly pace: Pace = :gentle,
+  pub readonly speed: F64 = Pace.gentle.speed,
+  bearing: F64? = none,
+  lead: F64 = 0.0,
+}
+
+pub fn Wheel.new(years: F64) -> Wheel { Wheel { years } }
+
+// Autumn begins a little before the first frost.
+pub fn Wheel.season(self) -> Season {
+  Season.all[((@years + 0.07) * 4).to_int_clamped().floor_mod(4)]
+}
+
+pub fn Wheel.set_pace(edit self, pace: Pace) { (@pace, @speed) = (pace, pace.speed) }
+
+pub fn Wheel.spin(edit self) { @speed = top_speed }
+
+// x and y are measured from the hub, with y running down.
+pub fn Wheel.grab(edit self, x: F64, y: F64) { (@bearing, @lead) = (y.atan2(x) / tau, 0.0) }
+
+pub fn Wheel.drag(edit self, x: F64, y: F64) {
+  before = @bearing else return
+  after = y.atan2(x) / tau
+  shortest_turn = after - before - (after - before).round()
+  (@bearing, @lead) = (after, max(@lead + shortest_turn, 0.0))
+}
+
+pub fn Wheel.let_go(edit self) { @bearing = none }
+
+pub fn Wheel.roll(edit self, seconds: F64) {
+  if seconds <= 0 { return }
+  if @bearing is none {
+    @ease_speed_to(@pace.speed, seconds / 4)
+    @years += @speed * seconds
+  } else {
+    turn = min(@lead, top_speed * seconds)
+    @ease_speed_to(turn / seconds, seconds * 12)
+    @lead -= turn
+    @years += turn
+  }
+}
+
+fn Wheel.ease_speed_to(edit self, speed: F64, amount: F64) {
+  @speed = speed + (@speed - speed) * (-amount).exp()
+}
