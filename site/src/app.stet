@@ -5,6 +5,7 @@ import graphics
 import site
 import widgets/tooltips { Tooltips }
 import ./controls/calendar { Calendar }
+import ./controls/land { Land }
 import ./scene/camera { Camera }
 import ./scene/scene { Scene }
 import ./world { World }
@@ -55,7 +56,7 @@ fn show(edit world: World, canvas: HTMLCanvasElement) {
     if world.advance(seconds) { scene.follow(world.engine) }
     scene.step(F32(seconds), F32(calendar.wheel.speed))
     graphics.resize_to_display(canvas, most_pixels: 2_500_000)
-    scene.draw(canvas, Camera {}, calendar.wheel.years)
+    scene.draw(canvas, Camera { tilt: land.tilt }, calendar.wheel.years)
   }
 }
 
@@ -67,6 +68,7 @@ view Page() {
       on.mount={@screen = element}
     ></canvas>
     <div class="controls">
+      <Land/>
       <Calendar/>
     </div>
     if @has_gpu == false { <p class="notice" role="alert">"This page needs WebGPU."</p> }

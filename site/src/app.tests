@@ -5,6 +5,7 @@ import ./rules/field { Field }
 import ./rules/ground { Setting }
 import ./rules/lattice { center_of }
 import ./rules/plot { Plot }
+import ./rules/slope { Slope }
 import ./rules/stones { Stone }
 
 with test_tabs
@@ -54,10 +55,10 @@ test "a browser without WebGPU is told so" {
   expect open_tab("/").is_visible("This page needs WebGPU.")
 }
 
-// The field that the page has after this many ticks, if it's left alone.
-fn field_after(ticks: Int) -> Field {
+// The field that the page has after this many ticks.
+fn field_after(ticks: Int, setting: Setting = Setting {}) -> Field {
   var field = first_field()
-  for _ in 0..ticks { field.step(Setting {}) }
+  for _ in 0..ticks { field.step(setting) }
   field
 }
 
@@ -148,4 +149,29 @@ test "the field is drawn again after the GPU is lost, with its years kept" {
   look(tab)
   expect date_on(tab) == ["Summer", "Year 17"]
   expect color_of(tab, stones_where(field_after(192), _ => true)).r > 140
+}
+
+test "the dish and the rain slider change how the stones are sorted" {
+  set_time_limit(5m)
+  tab = open_field()
+  tab.click("Pause")
+  tab.type("Rain", "90")
+  tab.point_at(css(".dish"), 100.0, 52.0)
+  tab.pointer_down()
+  tab.pointer_up()
+  expect tab.is_visible("20° slope")
+  tab.click("Hurry")
+  wait(6s)
+  tab.click("Pause")
+  tab.click(css(".dish"))
+  expect tab.is_visible("Flat")
+  wait(2s)
+  look(tab)
+
+  steep_and_wet = field_after(6 * 96, Setting { slope: Slope { x: 100 }, rain: 90 })
+  for other_setting in [Setting { rain: 90 }, Setting { slope: Slope { x: 100 } }] {
+    other = field_after(6 * 96, other_setting).stones
+    only_here = stones_where(steep_and_wet, stone => other.count_around(stone.cell) == 0)
+    expect color_of(tab, only_here).r > 140
+  }
 }

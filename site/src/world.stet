@@ -1,7 +1,7 @@
 // The field, kept in step with the controls.
 import ./controls/calendar
+import ./controls/land
 import ./engine { Engine, first_tick }
-import ./rules/ground { Setting }
 import ./rules/seasons { ticks_in_year }
 
 pub type World { pub readonly engine: Engine, ticks: Int = first_tick }
@@ -12,7 +12,7 @@ pub fn World.new() -> World { World { engine: Engine() } }
 pub fn World.advance(edit self, seconds: F64) -> Bool {
   calendar.roll(seconds)
   due = (calendar.wheel.years * ticks_in_year).round().to_int_clamped() - @ticks
-  for _ in 0..due { @engine.step(Setting {}) }
+  for _ in 0..due { @engine.step(land.setting) }
   @ticks += due
   due > 0
 }

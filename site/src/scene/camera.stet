@@ -6,7 +6,8 @@ import ../rules/lattice
 // the field, and nothing shows on two sides at the same time.
 const margin = 12
 
-pub data Camera { center: Vec2 = lattice.size / 2 }
+// `tilt` points downhill, and its length is from 0 to 1.
+pub data Camera { center: Vec2 = lattice.size / 2, tilt: Vec2 = Vec2.zero() }
 
 // `window` is the window's width and height, in any unit.
 pub fn Camera.view(self, window: Vec2) -> Camera2d {
@@ -17,3 +18,11 @@ pub fn Camera.view(self, window: Vec2) -> Camera2d {
 
 // Of all the repeats of a place, the one that's nearest to the middle of the view.
 pub fn Camera.nearest(self, place: Vec2) -> Vec2 { @center + lattice.way(@center, place) }
+
+// A tilted field is shown in slight perspective, with its downhill side farther away. This is the
+// point of the flat view that's seen at a point of the window. Both run from (0, 0) to (1, 1).
+pub fn Camera.seen_at(self, point: Vec2) -> Vec2 {
+  lean = @tilt * 0.24
+  to_fit = 1 - (lean.x.abs() + lean.y.abs()) / 2
+  (point - 0.5) * to_fit / (1 - lean.dot(point - 0.5)) + 0.5
+}

@@ -43,7 +43,8 @@ pub fn Scene.draw(self, canvas: HTMLCanvasElement, camera: Camera, years: F64) {
 
   frame.render_to_screen(black, (edit pass) => pass.fill(pixel => {
     vignette = 1.1 - (pixel.uv - 0.5).length_squared() * 0.7
-    develop(pixel.sample(picture, pixel.uv).rgb() * vignette)
+    downhill = 1 - camera.tilt.dot(pixel.uv - 0.5) * 0.6
+    develop(pixel.sample(picture, camera.seen_at(pixel.uv)).rgb() * vignette * downhill)
   }))
 }
 

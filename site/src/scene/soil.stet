@@ -12,7 +12,8 @@ fn Surface.under(self, top: Surface, cover: F32) -> Surface {
   Surface { color: @color.mix(top.color, cover), lean: @lean.mix(top.lean, cover) }
 }
 
-// What every layer needs to know. `coarse` and `fine` are noise, from 0 to 1. `piece` is a plate of mud or a cushion of moss.
+// What every layer needs to know. `coarse` and `fine` are noise, from 0 to 1. `piece` is a plate of
+// mud or a cushion of moss.
 data Spot { place: Vec2, patch: Patch, coarse: F32, fine: F32, piece: Piece }
 
 pub fn color_at(place: Vec2, maps: Maps, sky: Sky) -> Rgb {
@@ -53,10 +54,14 @@ fn Spot.mud(self, sky: Sky) -> Surface {
 fn Spot.moss(self, sky: Sky) -> Surface {
   hue = smoothstep(0.25, 0.8, @coarse * 0.75 + @piece.luck * 0.25)
   straw = smoothstep(0.55, 1, noise(@place * 0.07) * 0.75 + @piece.luck * 0.3)
-  green = rgb(0.012, 0.048, 0.028).mix(rgb(0.085, 0.13, 0.022), hue).mix(rgb(0.17, 0.135, 0.03), straw)
+  green =
+    rgb(0.012, 0.048, 0.028).mix(rgb(0.085, 0.13, 0.022), hue).mix(rgb(0.17, 0.135, 0.03), straw)
   turned = rgb(0.17, 0.022, 0.018).mix(rgb(0.27, 0.15, 0.02), hue)
   color = green.mix(turned, saturate((sky.autumn + sky.winter) * 1.6 - @piece.luck * 0.6))
-  Surface { color: color * (0.55 + @fine * 0.9), lean: @piece.offset * smoothstep(0, 0.3, @piece.edge) * 0.8 }
+  Surface {
+    color: color * (0.55 + @fine * 0.9),
+    lean: @piece.offset * smoothstep(0, 0.3, @piece.edge) * 0.8,
+  }
 }
 
 fn Spot.hoar(self) -> Surface {
