@@ -46,3 +46,7 @@ canvas { position: fixed; inset: 0; width: 100%; height: 100%; touch-action: non
 .bar button[aria-pressed="true"] { background: #e8b04a; color: #141a1c; }
 
 .notice { position: fixed; top: 40%; left: 50%; translate: -50%; padding: 1em 1.5em; border-radius: 12px; color: white; }
+
+@media (width < 620px) {
+  .controls { grid-template: "title title title" 1fr "land . calendar" auto "tools tools tools" auto / auto 1fr auto; }
+}

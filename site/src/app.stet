@@ -2,13 +2,15 @@
 import browser
 import gpu
 import graphics
+import shading { vec2 }
 import site
 import widgets/tooltips { Tooltips }
 import ./controls/calendar { Calendar }
+import ./controls/hand { Tools }
 import ./controls/land { Land }
 import ./scene/camera { Camera }
 import ./scene/scene { Scene }
-import ./world { World }
+import ./world { World, cursor_in }
 
 const config = site.Config { wasm: ["site/src/engine"] }
 
@@ -53,10 +55,12 @@ fn show(edit world: World, canvas: HTMLCanvasElement) {
     // A hidden tab gets no frames, so the gap is limited.
     seconds = min(now - last_frame, 250.0) / 1000.0
     last_frame = now
-    if world.advance(seconds) { scene.follow(world.engine) }
+    (width, height) = Window.size()
+    camera = Camera { window: vec2(F32(max(width, 1)), F32(max(height, 1))), tilt: land.tilt }
+    if world.advance(seconds, camera) { scene.follow(world.engine) }
     scene.step(F32(seconds), F32(calendar.wheel.speed))
     graphics.resize_to_display(canvas, most_pixels: 2_500_000)
-    scene.draw(canvas, Camera { tilt: land.tilt }, calendar.wheel.years)
+    scene.draw(canvas, camera, calendar.wheel.years, cursor_in(camera))
   }
 }
 
@@ -66,9 +70,15 @@ view Page() {
       role="img"
       aria-label="Arctic ground seen from above, where frost sorts the stones into rings."
       on.mount={@screen = element}
+      on.pointerdown={hand.press(event)}
+      on.pointermove={hand.move(event)}
+      on.pointerup={hand.lift(event)}
+      on.pointercancel={hand.leave()}
+      on.pointerleave={hand.leave()}
     ></canvas>
     <div class="controls">
       <Land/>
+      <Tools/>
       <Calendar/>
     </div>
     if @has_gpu == false { <p class="notice" role="alert">"This page needs WebGPU."</p> }

@@ -175,3 +175,62 @@ test "the dish and the rain slider change how the stones are sorted" {
     expect color_of(tab, only_here).r > 140
   }
 }
+
+fn point_at_place(tab: BrowserTab, place: Vec2) {
+  tab.point_at(css("canvas"), F64(pixel_of(place).x), F64(pixel_of(place).y))
+}
+
+fn hold(tab: BrowserTab, tool: Str, place: Vec2, time: Duration) {
+  tab.click(tool)
+  point_at_place(tab, place)
+  tab.pointer_down()
+  wait(time)
+  tab.pointer_up()
+}
+
+fn circle(center: Vec2, radius: F32) -> List<Vec2> {
+  List.filled_by(12, k => center + shading.direction(F32(k) * 0.52) * radius)
+}
+
+test "each tool works under the pointer, where a ring shows its reach" {
+  set_time_limit(5m)
+  (open_moss, stony_wall, more_moss) = (vec2(73, 14), vec2(90, 44), vec2(57, 39))
+  tab = open_field()
+  tab.click("Pause")
+  look(tab)
+  expect color_of(tab, circle(open_moss, 2) + circle(more_moss, 2)).b < 70
+  expect color_of(tab, circle(stony_wall, 1.5)).r > 140
+
+  hold(tab, "Scatter", open_moss, 3s)
+  hold(tab, "Water", more_moss, 1s)
+  hold(tab, "Sweep", stony_wall, 0s)
+  wait(2s)
+  look(tab)
+  expect color_of(tab, circle(open_moss, 2)).b > 110
+  pool = color_of(tab, circle(more_moss, 2))
+  expect pool.b > pool.r + 30
+  expect color_of(tab, circle(stony_wall, 1.5)).r < 115
+  expect color_of(tab, circle(stony_wall, 5)).b > 200
+}
+
+test "jumbling strews stones over the moss, and the frost sorts them again" {
+  set_time_limit(5m)
+  var field = first_field()
+  tab = open_field()
+  tab.click("Pause")
+  tab.click("Jumble")
+  wait(3s)
+  look(tab)
+  was_open = Set.of(soil_where(field, plot => plot.water < 600).map(lattice.cell_at))
+  field.jumble(Setting {})
+  expect color_of(tab, stones_where(field, stone => was_open.has(stone.cell))).b > 140
+
+  tab.click("Hurry")
+  wait(9s)
+  tab.click("Pause")
+  wait(3s)
+  look(tab)
+  for _ in 0..9 * 96 { field.step(Setting {}) }
+  pool = color_of(tab, soil_where(field, plot => plot.water > 7000))
+  expect pool.b > pool.r + 30
+}

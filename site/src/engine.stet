@@ -1,10 +1,12 @@
 // The rules run as Wasm, where they're many times faster than in JavaScript. The field stays there,
 // and the page reaches it through these functions.
+import shading { Vec2 }
 import ./rules/field { Field }
 import ./rules/ground { Setting }
 import ./rules/plot { full }
 import ./rules/seasons { ticks_in_year }
 import ./rules/stones { Stone }
+import ./rules/tools { Tool }
 
 pub unique type Engine { field: Field }
 
@@ -20,6 +22,12 @@ pub fn first_field() -> Field {
 export fn Engine.new() -> Engine { Engine { field: first_field() } }
 
 export fn Engine.step(edit self, setting: Setting) { @field.step(setting) }
+
+export fn Engine.use(edit self, tool: Tool, hand: Vec2, times: Int) {
+  for _ in 0..times { @field.use(tool, hand) }
+}
+
+export fn Engine.jumble(edit self, setting: Setting) { @field.jumble(setting) }
 
 export fn Engine.stones(self) -> List<Stone> { @field.stones.all }
 

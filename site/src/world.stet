@@ -1,15 +1,56 @@
 // The field, kept in step with the controls.
 import ./controls/calendar
+import ./controls/hand
 import ./controls/land
 import ./engine { Engine, first_tick }
 import ./rules/seasons { ticks_in_year }
+import ./scene/camera { Camera }
+import ./scene/cursor { Cursor }
 
-pub type World { pub readonly engine: Engine, ticks: Int = first_tick }
+// A tool that's held down is used this often, whatever the frame rate.
+const uses_a_second = 30.0
+const uses_in_tap = 6
+
+pub type World { pub readonly engine: Engine, ticks: Int = first_tick, uses_due: F64 = 0.0 }
 
 pub fn World.new() -> World { World { engine: Engine() } }
 
-// Returns whether the field has changed.
-pub fn World.advance(edit self, seconds: F64) -> Bool {
+pub fn cursor_in(camera: Camera) -> Cursor? {
+  pointer = try hand.pointer
+  Cursor { place: camera.place_at(pointer.point), tool: hand.tool, is_pressed: pointer.is_pressed }
+}
+
+// Returns whether the field has changed, as the methods below do.
+pub fn World.advance(edit self, seconds: F64, camera: Camera) -> Bool {
+  @jumble_if_asked() | @use_tap(camera) | @use_held_tool(seconds, camera) | @pass_time(seconds)
+}
+
+fn World.jumble_if_asked(edit self) -> Bool {
+  if not hand.take_jumble() { return false }
+  @engine.jumble(land.setting)
+
+  // Sorting takes years, so give the wheel a push unless someone has stopped it.
+  if calendar.wheel.pace != :still { calendar.spin() }
+  true
+}
+
+fn World.use_tap(edit self, camera: Camera) -> Bool {
+  point = hand.take_tap() else return false
+  @engine.use(hand.tool, camera.place_at(point), uses_in_tap)
+  true
+}
+
+fn World.use_held_tool(edit self, seconds: F64, camera: Camera) -> Bool {
+  held = cursor_in(camera) else return false
+  if not held.is_pressed { return false }
+  @uses_due += seconds * uses_a_second
+  uses = @uses_due.to_int_clamped()
+  @engine.use(held.tool, held.place, uses)
+  @uses_due -= F64(uses)
+  uses > 0
+}
+
+fn World.pass_time(edit self, seconds: F64) -> Bool {
   calendar.roll(seconds)
   due = (calendar.wheel.years * ticks_in_year).round().to_int_clamped() - @ticks
   for _ in 0..due { @engine.step(land.setting) }

@@ -38,7 +38,8 @@ pub fn Wheel.season(self) -> Season {
 
 pub fn Wheel.set_pace(edit self, pace: Pace) { (@pace, @speed) = (pace, pace.speed) }
 
-pub fn Wheel.spin(edit self) { @speed = top_speed }
+// A push that lasts about ten years, which is long enough for rings to form.
+pub fn Wheel.spin(edit self) { @speed = 2 * top_speed }
 
 // x and y are measured from the hub, with y running down.
 pub fn Wheel.grab(edit self, x: F64, y: F64) { (@bearing, @lead) = (y.atan2(x) / tau, 0.0) }
@@ -56,7 +57,7 @@ pub fn Wheel.roll(edit self, seconds: F64) {
   if seconds <= 0 { return }
   if @bearing is none {
     @ease_speed_to(@pace.speed, seconds / 4)
-    @years += @speed * seconds
+    @years += min(@speed, top_speed) * seconds
   } else {
     turn = min(@lead, top_speed * seconds)
     @ease_speed_to(turn / seconds, seconds * 12)

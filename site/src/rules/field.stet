@@ -1,14 +1,16 @@
 // The stones and the ground together, going through the years.
 import random { Rng }
+import shading { Vec2 }
 import ./ground { Setting }
 import ./lattice { cell_count }
-import ./plot { Plot, heaves_only_if_damp_and_freezing }
+import ./plot { Plot, full, heaves_only_if_damp_and_freezing }
 import ./seasons { Tick, temperature, ticks_in_year }
 import ./sorting
 import ./stones { Stones, still_stones_keep_lichen }
+import ./tools { Tool }
 
 pub type Field {
-  pub stones: Stones,
+  pub readonly stones: Stones,
   pub readonly plots: List<Plot>,
   pub readonly tick: Tick = 0,
   rng: Rng,
@@ -18,11 +20,7 @@ pub type Field {
 pub fn Field.new(seed: Int) -> Field {
   var stones = Stones(), rng = random.new(seed)
   stones.jumble(edit rng)
-  Field { stones, plots: even_ground(Setting {}), rng }
-}
-
-fn even_ground(setting: Setting) -> List<Plot> {
-  List.filled(cell_count, Plot { water: setting.usual_water() })
+  Field { stones, plots: List.filled(cell_count, Plot { water: Setting {}.usual_water() }), rng }
 }
 
 pub fn Field.step(edit self, setting: Setting) {
@@ -37,4 +35,27 @@ pub fn Field.step(edit self, setting: Setting) {
   if air > 0 { @stones.grow_lichen() }
   @plots = next
   @tick = (@tick + 1) % ticks_in_year
+}
+
+pub fn Field.use(edit self, tool: Tool, hand: Vec2) {
+  claim still_stones_keep_lichen(old @stones, @stones)
+  claim every cell in 0..cell_count { @plots[cell].heave == (old @plots)[cell].heave }
+
+  match tool {
+    :scatter => @stones.move_all(tools.scattered(@stones, hand, edit @rng))
+    :sweep => @stones.move_all(tools.swept(@stones, hand))
+    :water => {
+      for cell, edit plot in @plots {
+        plot.water = min(plot.water + tools.splash(cell, hand), full)
+      }
+    }
+  }
+}
+
+// Strews the stones again and levels the ground, so that the sorting starts over.
+pub fn Field.jumble(edit self, setting: Setting) {
+  claim @plots.all(plot => plot.heave == 0)
+
+  @stones.jumble(edit @rng)
+  @plots = @plots.map(plot => Plot { frost: plot.frost, water: setting.usual_water() })
 }

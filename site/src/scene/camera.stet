@@ -6,13 +6,12 @@ import ../rules/lattice
 // the field, and nothing shows on two sides at the same time.
 const margin = 12
 
-// `tilt` points downhill, and its length is from 0 to 1.
-pub data Camera { center: Vec2 = lattice.size / 2, tilt: Vec2 = Vec2.zero() }
+// `window` is the window's size in pixels. `tilt` points downhill, and its length is from 0 to 1.
+pub data Camera { window: Vec2, center: Vec2 = lattice.size / 2, tilt: Vec2 = Vec2.zero() }
 
-// `window` is the window's width and height, in any unit.
-pub fn Camera.view(self, window: Vec2) -> Camera2d {
-  most = (lattice.size - margin) / window.max(vec2(1, 1))
-  size = window * min(most.x, most.y)
+pub fn Camera.view(self) -> Camera2d {
+  most = (lattice.size - margin) / @window
+  size = @window * min(most.x, most.y)
   Camera2d { top_left: @center - size / 2, size }
 }
 
@@ -25,4 +24,9 @@ pub fn Camera.seen_at(self, point: Vec2) -> Vec2 {
   lean = @tilt * 0.24
   to_fit = 1 - (lean.x.abs() + lean.y.abs()) / 2
   (point - 0.5) * to_fit / (1 - lean.dot(point - 0.5)) + 0.5
+}
+
+// The place on the field that's seen at a point of the window.
+pub fn Camera.place_at(self, point: Vec2) -> Vec2 {
+  @view().top_left + @seen_at(point) * @view().size
 }

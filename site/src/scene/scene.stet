@@ -2,9 +2,10 @@
 // browser takes the GPU away.
 import browser
 import graphics { Frame }
-import shading { Rgb, black, exp, mix, smoothstep, transparent, vec2 }
+import shading { Rgb, black, exp, mix, smoothstep, transparent }
 import ../engine { Engine }
 import ./camera { Camera }
+import ./cursor { Cursor }
 import ./rocks { Rocks }
 import ./sky { Sky }
 import ./soil
@@ -30,15 +31,16 @@ pub fn Scene.step(edit self, seconds: F32, years_a_second: F32) {
   @terrain.ease(seconds)
 }
 
-pub fn Scene.draw(self, canvas: HTMLCanvasElement, camera: Camera, years: F64) {
+pub fn Scene.draw(self, canvas: HTMLCanvasElement, camera: Camera, years: F64, cursor: Cursor?) {
   var frame = Frame.new(canvas)
-  view = camera.view(vec2(F32(frame.width), F32(frame.height)))
+  view = camera.view()
   sky = Sky(F32(years - years.floor()), @blur, F32(@time), view.size.y / F32(frame.height))
   maps = @terrain.maps(edit frame)
   picture = frame.render_to_texture(frame.width, frame.height, transparent, (edit pass) => {
     pass.camera = view
     pass.fill(pixel => soil.color_at(pixel.position_2d(), maps, sky))
     @rocks.draw(edit pass, camera, sky)
+    if cursor is some(shown) { shown.draw(edit pass, sky) }
   })
 
   frame.render_to_screen(black, (edit pass) => pass.fill(pixel => {
