@@ -192,14 +192,27 @@ fn circle(center: Vec2, radius: F32) -> List<Vec2> {
   List.filled_by(12, k => center + shading.direction(F32(k) * 0.52) * radius)
 }
 
+fn count_within(places: [Vec2], center: Vec2) -> Int {
+  places.count(place => (place - center).length() < 3.5)
+}
+
+fn best_near(center: Vec2, places: [Vec2], score: fn(Vec2) -> Int) -> Vec2 {
+  places.filter(place => (place - center).length() < 16).max_by(score) else panic("none is near")
+}
+
 test "each tool works under the pointer, where a ring shows its reach" {
   set_time_limit(5m)
-  (open_moss, stony_wall, more_moss) = (vec2(73, 14), vec2(90, 44), vec2(57, 39))
+  field = first_field()
+  (moss, stones) = (soil_where(field, plot => plot.water < 600), stones_where(field, _ => true))
+  open_moss = best_near(vec2(40, 30), moss, place => -count_within(stones, place))
+  more_moss = best_near(vec2(120, 30), moss, place => -count_within(stones, place))
+  stony_wall = best_near(vec2(80, 45), stones, place => count_within(stones, place))
+  wall_stones = stones.filter(place => (place - stony_wall).length() < 3)
   tab = open_field()
   tab.click("Pause")
   look(tab)
   expect color_of(tab, circle(open_moss, 2) + circle(more_moss, 2)).b < 70
-  expect color_of(tab, circle(stony_wall, 1.5)).r > 140
+  expect color_of(tab, wall_stones).r > 140
 
   hold(tab, "Scatter", open_moss, 3s)
   hold(tab, "Water", more_moss, 1s)
@@ -209,7 +222,7 @@ test "each tool works under the pointer, where a ring shows its reach" {
   expect color_of(tab, circle(open_moss, 2)).b > 110
   pool = color_of(tab, circle(more_moss, 2))
   expect pool.b > pool.r + 30
-  expect color_of(tab, circle(stony_wall, 1.5)).r < 115
+  expect color_of(tab, wall_stones).r < 115
   expect color_of(tab, circle(stony_wall, 5)).b > 200
 }
 

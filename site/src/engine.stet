@@ -14,7 +14,7 @@ pub unique type Engine { field: Field }
 pub const first_tick = 14 * ticks_in_year + 70
 
 pub fn first_field() -> Field {
-  var young = Field(1)
+  var young = Field(8)
   for _ in 0..first_tick { young.step(Setting {}) }
   young
 }

@@ -2,7 +2,7 @@
 import random { Rng }
 import shading { Vec2 }
 import ./ground { Setting }
-import ./lattice { cell_count }
+import ./lattice { Cell, cell_count }
 import ./plot { Plot, full, heaves_only_if_damp_and_freezing }
 import ./seasons { Tick, temperature, ticks_in_year }
 import ./sorting
@@ -13,6 +13,7 @@ pub type Field {
   pub readonly stones: Stones,
   pub readonly plots: List<Plot>,
   pub readonly tick: Tick = 0,
+  snowbank: Cell = 0,
   rng: Rng,
 } where plots.size == cell_count
 
@@ -34,8 +35,14 @@ pub fn Field.step(edit self, setting: Setting) {
   @stones.move_all(sorting.goals(@stones, @plots, next, setting, edit @rng))
   if air > 0 { @stones.grow_lichen() }
   @plots = next
+  if @tick == 0 { @snowbank = @rng.below(cell_count) }
+  if is_snowbank_melting(@tick) { soak(edit @plots, lattice.center_of(@snowbank)) }
   @tick = (@tick + 1) % ticks_in_year
 }
+
+// Each winter leaves a bank of snow somewhere, and its meltwater upsets the rings there. Without
+// that, a field that was left alone would come to rest for good.
+fn is_snowbank_melting(tick: Tick) -> Bool { 67 <= tick < 70 }
 
 pub fn Field.use(edit self, tool: Tool, hand: Vec2) {
   claim still_stones_keep_lichen(old @stones, @stones)
@@ -44,11 +51,7 @@ pub fn Field.use(edit self, tool: Tool, hand: Vec2) {
   match tool {
     :scatter => @stones.move_all(tools.scattered(@stones, hand, edit @rng))
     :sweep => @stones.move_all(tools.swept(@stones, hand))
-    :water => {
-      for cell, edit plot in @plots {
-        plot.water = min(plot.water + tools.splash(cell, hand), full)
-      }
-    }
+    :water => soak(edit @plots, hand)
   }
 }
 
@@ -58,4 +61,10 @@ pub fn Field.jumble(edit self, setting: Setting) {
 
   @stones.jumble(edit @rng)
   @plots = @plots.map(plot => Plot { frost: plot.frost, water: setting.usual_water() })
+}
+
+fn soak(edit plots: [Plot], place: Vec2) {
+  for cell, edit plot in plots {
+    plot.water = min(plot.water + tools.splash(cell, place), full)
+  }
 }

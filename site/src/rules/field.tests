@@ -75,3 +75,11 @@ test "a stone's lichen counts the warm ticks since it last moved" {
   expect field.stones.all.map(stone => Int(stone.lichen)) == expected
   expect expected.has(4 * 47) and expected.any(lichen => lichen < 47)
 }
+
+test "a field that's left alone for a lifetime keeps its rings, and is still on the move" {
+  set_time_limit(5m)
+  stones = aged(80, Setting {}).stones
+  expect patches(stones).size >= 15
+  expect stones.all.count(stone => stone.lichen == 800) > 1000
+  expect stones.all.count(stone => stone.lichen < 200) > 850
+}

@@ -28,7 +28,7 @@ const high_summer = 0.82
 // `phase` goes from 0 to 1 in a year, from the first frost. Seasons that flew by would make the
 // screen flash, so `blur` fades them into a steady summer.
 pub fn Sky.new(phase: F32, blur: F32, time: F32, pixel: F32) -> Sky {
-  sky_in(phase, time, pixel) * (1 - blur * 0.92) + sky_in(high_summer, time, pixel) * (blur * 0.92)
+  sky_in(phase, time, pixel) * (1 - blur * 0.97) + sky_in(high_summer, time, pixel) * (blur * 0.97)
 }
 
 fn sky_in(phase: F32, time: F32, pixel: F32) -> Sky {
