@@ -2,19 +2,17 @@
 import browser
 import gpu
 import graphics
-import shading { vec2 }
 import site
 import widgets/tooltips { Tooltips }
 import ./controls/calendar { Calendar }
 import ./controls/hand { Tools }
 import ./controls/land { Land }
-import ./scene/camera { Camera }
+import ./controls/viewport { Viewport }
 import ./scene/scene { Scene }
 import ./world { World, cursor_in }
 
 const config = site.Config { wasm: ["site/src/engine"] }
 
-var screen: HTMLCanvasElement? = none
 var has_gpu: Bool? = none
 var gpus_found = 0
 
@@ -34,7 +32,7 @@ task find_gpu {
 
 // The world outlasts any one GPU, and a scene doesn't.
 task play {
-  run while @gpus_found > 0 and @screen is some(canvas)
+  run while @gpus_found > 0 and viewport.canvas is some(canvas)
 
   var world = World()
   loop {
@@ -55,8 +53,7 @@ fn show(edit world: World, canvas: HTMLCanvasElement) {
     // A hidden tab gets no frames, so the gap is limited.
     seconds = min(now - last_frame, 250.0) / 1000.0
     last_frame = now
-    (width, height) = Window.size()
-    camera = Camera { window: vec2(F32(max(width, 1)), F32(max(height, 1))), tilt: land.tilt }
+    camera = viewport.camera()
     if world.advance(seconds, camera) { scene.follow(world.engine) }
     scene.step(F32(seconds), F32(calendar.wheel.speed))
     graphics.resize_to_display(canvas, most_pixels: 2_500_000)
@@ -66,16 +63,7 @@ fn show(edit world: World, canvas: HTMLCanvasElement) {
 
 view Page() {
   <main class="dark">
-    <canvas
-      role="img"
-      aria-label="Arctic ground seen from above, where frost sorts the stones into rings."
-      on.mount={@screen = element}
-      on.pointerdown={hand.press(event)}
-      on.pointermove={hand.move(event)}
-      on.pointerup={hand.lift(event)}
-      on.pointercancel={hand.leave()}
-      on.pointerleave={hand.leave()}
-    ></canvas>
+    <Viewport/>
     <div class="controls">
       <Land/>
       <Tools/>

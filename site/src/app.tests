@@ -247,3 +247,26 @@ test "jumbling strews stones over the moss, and the frost sorts them again" {
   pool = color_of(tab, soil_where(field, plot => plot.water > 7000))
   expect pool.b > pool.r + 30
 }
+
+test "scrolling zooms in on the pointer, and a pinch zooms out without using the tool" {
+  set_time_limit(5m)
+  (field, tab) = (first_field(), open_field())
+  (stones, middle) = (stones_where(field, _ => true), vec2(80.25, 50.23))
+  tab.click("Pause")
+  tab.click("Sweep")
+  for _ in 0..12 { tab.scroll_by(css("canvas"), 0.0, -1000.0) }
+  look(tab)
+  expect color_of(tab, stones.map(place => middle + (place - middle) * 5)).r > 140
+
+  tab.finger_down(css("canvas"), 20.0, 200.0)
+  tab.finger_down(css("canvas"), 620.0, 200.0, finger: 2)
+  tab.finger_move(css("canvas"), 260.0, 200.0)
+  tab.finger_move(css("canvas"), 380.0, 200.0, finger: 2)
+  tab.finger_up()
+  wait(1s)
+  tab.finger_up(finger: 2)
+  wait(1s)
+  look(tab)
+  touched = [middle - vec2(13.3, 0), middle + vec2(13.3, 0)]
+  expect color_of(tab, stones.filter(place => count_within(touched, place) > 0)).r > 140
+}

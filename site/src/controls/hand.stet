@@ -1,6 +1,6 @@
 // The tool that's chosen, and where the pointer is on the field.
 import icons { Icon }
-import shading { Vec2, vec2 }
+import shading { Vec2 }
 import ../rules/tools { Tool }
 
 // `point` runs from (0, 0) to (1, 1) across the window.
@@ -21,21 +21,14 @@ pub fn choose(chosen: Tool) { @tool = chosen }
 
 pub fn jumble() { @wants_jumble = true }
 
-fn point_of(event: PointerEvent) -> Vec2 {
-  vec2(F32(event.x / max(event.width, 1.0)), F32(event.y / max(event.height, 1.0)))
+pub fn move_to(point: Vec2) {
+  @pointer = Pointer { point, is_pressed: @pointer?.is_pressed == true }
 }
 
-pub fn press(event: PointerEvent) {
-  @pointer = Pointer { point: point_of(event), is_pressed: true }
-  @tap = point_of(event)
-}
-
-pub fn move(event: PointerEvent) {
-  @pointer = Pointer { point: point_of(event), is_pressed: @pointer?.is_pressed == true }
-}
-
-pub fn lift(event: PointerEvent) {
-  @pointer = Pointer { point: point_of(event), is_pressed: false }
+pub fn press() {
+  here = @pointer else return
+  if not here.is_pressed { @tap = here.point }
+  @pointer = Pointer { ..here, is_pressed: true }
 }
 
 pub fn leave() { @pointer = none }

@@ -5,13 +5,19 @@ import ../rules/lattice
 // The field repeats, but each thing is drawn once. So the view stays this many cells smaller than
 // the field, and nothing shows on two sides at the same time.
 const margin = 12
+const most_zoom = 5
 
 // `window` is the window's size in pixels. `tilt` points downhill, and its length is from 0 to 1.
-pub data Camera { window: Vec2, center: Vec2 = lattice.size / 2, tilt: Vec2 = Vec2.zero() }
+pub data Camera {
+  window: Vec2,
+  center: Vec2 = lattice.size / 2,
+  zoom: F32 = 1,
+  tilt: Vec2 = Vec2.zero(),
+}
 
 pub fn Camera.view(self) -> Camera2d {
   most = (lattice.size - margin) / @window
-  size = @window * min(most.x, most.y)
+  size = @window * min(most.x, most.y) / @zoom
   Camera2d { top_left: @center - size / 2, size }
 }
 
@@ -29,4 +35,11 @@ pub fn Camera.seen_at(self, point: Vec2) -> Vec2 {
 // The place on the field that's seen at a point of the window.
 pub fn Camera.place_at(self, point: Vec2) -> Vec2 {
   @view().top_left + @seen_at(point) * @view().size
+}
+
+// Zooms, and moves so that the place that was seen at one point is seen at another.
+pub fn Camera.drag(edit self, from: Vec2, to: Vec2, scale: F32) {
+  held = @place_at(from)
+  @zoom = (@zoom * scale).clamp(1, most_zoom)
+  @center += held - @place_at(to)
 }

@@ -1,0 +1,83 @@
+// The canvas. One finger or the main button works the tool, and other gestures move the camera.
+import browser
+import shading { Vec2, vec2 }
+import extra/gestures { Motion, Pointers }
+import ../scene/camera { Camera }
+import ./hand
+import ./land
+
+pub var canvas: HTMLCanvasElement? = none
+var last_camera = Camera { window: window_size() }
+var pointers = Pointers()
+
+// It stays true until every finger has lifted.
+var is_moving_camera = false
+
+pub fn camera() -> Camera {
+  Camera { ..@last_camera, window: window_size(), tilt: land.tilt }
+}
+
+fn window_size() -> Vec2 {
+  (width, height) = Window.size()
+  vec2(F32(max(width, 1)), F32(max(height, 1)))
+}
+
+fn point_at(x: F64, y: F64) -> Vec2 { vec2(F32(x), F32(y)) / window_size() }
+
+fn follow(motion: Motion) {
+  to = point_at(motion.x, motion.y)
+  @last_camera = camera()
+  @last_camera.drag(to - point_at(motion.dx, motion.dy), to, F32(motion.scale))
+}
+
+fn press(event: PointerEvent) {
+  @pointers.press(event)
+  @is_moving_camera = event.button != 0 or @pointers.count() > 1
+  if @is_moving_camera { return hand.leave() }
+  hand.move_to(point_at(event.x, event.y))
+  if event.touch { press_soon() } else { hand.press() }
+}
+
+// A finger may be the first of a pinch, so it waits a moment for a second one.
+action press_soon() {
+  restart if running
+
+  await sleep(150ms)
+  if @pointers.count() == 1 and not @is_moving_camera { hand.press() }
+}
+
+fn move(event: PointerEvent) {
+  motion = @pointers.move(event)
+  if not @is_moving_camera { return hand.move_to(point_at(event.x, event.y)) }
+  follow(motion else return)
+}
+
+fn lift(event: PointerEvent) {
+  was_tap = @pointers.lift(event)
+  if was_tap and not @is_moving_camera { hand.press() }
+  let_go()
+  if not event.touch { hand.move_to(point_at(event.x, event.y)) }
+}
+
+fn let_go() {
+  hand.leave()
+  if @pointers.count() == 0 { @is_moving_camera = false }
+}
+
+pub view Viewport() {
+  <canvas
+    role="img"
+    aria-label="Arctic ground seen from above, where frost sorts the stones into rings."
+    on.mount={@canvas = element}
+    on.pointerdown={press(event)}
+    on.pointermove={move(event)}
+    on.pointerup={lift(event)}
+    on.pointercancel={
+      @pointers.cancel(event)
+      let_go()
+    }
+    on.pointerleave={hand.leave()}
+    on.contextmenu={event.prevent_default()}
+    on.wheel.prevent={follow(gestures.wheel(event, always_zooms: true))}
+  ></canvas>
+}
