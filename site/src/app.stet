@@ -9,7 +9,7 @@ import ./controls/hand { Tools }
 import ./controls/land { Land }
 import ./controls/viewport { Viewport }
 import ./scene/scene { Scene }
-import ./world { World, cursor_in }
+import ./world { World, outlook }
 
 const config = site.Config { wasm: ["site/src/engine"] }
 
@@ -53,11 +53,10 @@ fn show(edit world: World, canvas: HTMLCanvasElement) {
     // A hidden tab gets no frames, so the gap is limited.
     seconds = min(now - last_frame, 250.0) / 1000.0
     last_frame = now
-    camera = viewport.camera()
-    if world.advance(seconds, camera) { scene.follow(world.engine) }
-    scene.step(F32(seconds), F32(calendar.wheel.speed))
+    if world.advance(seconds) { scene.follow(world.engine) }
+    scene.step(F32(seconds), outlook())
     graphics.resize_to_display(canvas, most_pixels: 2_500_000)
-    scene.draw(canvas, camera, calendar.wheel.years, cursor_in(camera))
+    scene.draw(canvas, outlook())
   }
 }
 

@@ -7,6 +7,7 @@ import ./rules/lattice { center_of }
 import ./rules/plot { Plot }
 import ./rules/slope { Slope }
 import ./rules/stones { Stone }
+import ./scene/flowers
 
 with test_tabs
 
@@ -39,14 +40,15 @@ fn is_in_view(place: Vec2) -> Bool {
   (pixel_of(place) / window_size - 0.5).max_abs_component() < 0.45
 }
 
+fn colors_at(tab: BrowserTab, places: [Vec2]) -> List<TestColor> {
+  pixels = places.filter(is_in_view).map(pixel_of)
+  pixels.map(pixel => tab.color_at(css("canvas"), F64(pixel.x), F64(pixel.y)))
+}
+
 // The mean color of about 24 of these places, from all over the view.
 fn color_of(tab: BrowserTab, places: [Vec2]) -> TestColor {
   in_view = places.filter(is_in_view)
-  colors = in_view.chunks(in_view.size.ceil_div(24)).map(group => {
-    pixel = pixel_of(group[0])
-    tab.color_at(css("canvas"), F64(pixel.x), F64(pixel.y))
-  })
-
+  colors = colors_at(tab, in_view.chunks(in_view.size.ceil_div(24)).map(group => group[0]))
   (r, g, b) = (colors.sum(c => c.r), colors.sum(c => c.g), colors.sum(c => c.b))
   TestColor { r: r / colors.size, g: g / colors.size, b: b / colors.size }
 }
@@ -66,12 +68,14 @@ fn stones_where(field: Field, is_wanted: fn(Stone) -> Bool) -> List<Vec2> {
   field.stones.all.filter(is_wanted).map(stone => center_of(stone.cell))
 }
 
-// Only soil that has no stone beside it counts, since a rock may overhang its cell.
+// Only soil that has no stone beside it counts, since a rock may overhang its cell. Nor does soil
+// that may have a flower.
 fn soil_where(field: Field, is_wanted: fn(Plot) -> Bool) -> List<Vec2> {
+  flowery = Set.of(flowers.sown().map(flower => lattice.cell_at(flower.place)))
   List
     .filled_by(lattice.cell_count, cell => cell)
     .filter(cell => not field.stones.is_stony[cell] and field.stones.count_around(cell) == 0)
-    .filter(cell => is_wanted(field.plots[cell]))
+    .filter(cell => is_wanted(field.plots[cell]) and not flowery.has(cell))
     .map(cell => center_of(cell))
 }
 
@@ -269,4 +273,43 @@ test "scrolling zooms in on the pointer, and a pinch zooms out without using the
   look(tab)
   touched = [middle - vec2(13.3, 0), middle + vec2(13.3, 0)]
   expect color_of(tab, stones.filter(place => count_within(touched, place) > 0)).r > 140
+}
+
+fn water_at(field: Field, place: Vec2) -> Int { field.plots[lattice.cell_at(place)].water }
+
+fn is_purple(color: TestColor) -> Bool { min(color.r, color.b) > color.g + 20 }
+
+test "saxifrage flowers on the moss and not on the mud, and heavy rain splashes" {
+  set_time_limit(5m)
+  (field, tab) = (first_field(), open_field())
+  mud = soil_where(field, plot => 1500 < plot.water < 4000)
+  saxifrage = flowers.sown().filter(flower => flower.is_saxifrage).map(flower => flower.place)
+  tab.click("Pause")
+  look(tab)
+  on_moss = colors_at(tab, saxifrage.filter(place => water_at(field, place) < 600))
+  on_mud = colors_at(tab, saxifrage.filter(place => 2500 < water_at(field, place) < 4000))
+
+  // A flower is only a few pixels wide here, so some of these are of its yellow eye.
+  expect on_moss.count(is_purple) > on_moss.size / 3
+  expect on_mud.size > 50 and not on_mud.any(is_purple)
+
+  dry = colors_at(tab, mud[..900])
+  tab.type("Rain", "100")
+  look(tab)
+  wet = colors_at(tab, mud[..900])
+  gains = List.filled_by(wet.size, k => wet[k].b - dry[k].b)
+  expect 5 <= gains.count(gain => gain > 25) < 90
+}
+
+test "on a winter's night, flakes fall and the aurora lights part of the snow" {
+  set_time_limit(5m)
+  tab = open_field()
+  wait(13s)
+  look(tab)
+  snow = colors_at(
+    tab,
+    soil_where(first_field(), plot => plot.water < 600).chunks(3).map(three => three[0]),
+  )
+  expect 2 <= snow.count(color => color.r > 170) < snow.size / 20
+  expect snow.size / 10 < snow.count(color => color.g > color.r + 50) < snow.size / 2
 }

@@ -2,10 +2,11 @@
 import ./controls/calendar
 import ./controls/hand
 import ./controls/land
+import ./controls/viewport { camera }
 import ./engine { Engine, first_tick }
 import ./rules/seasons { ticks_in_year }
-import ./scene/camera { Camera }
 import ./scene/cursor { Cursor }
+import ./scene/scene { Outlook }
 
 // A tool that's held down is used this often, whatever the frame rate.
 const uses_a_second = 30.0
@@ -15,14 +16,28 @@ pub type World { pub readonly engine: Engine, ticks: Int = first_tick, uses_due:
 
 pub fn World.new() -> World { World { engine: Engine() } }
 
-pub fn cursor_in(camera: Camera) -> Cursor? {
+pub fn outlook() -> Outlook {
+  Outlook {
+    camera: camera(),
+    cursor: cursor_now(),
+    phase: F32(calendar.wheel.phase()),
+    years_a_second: F32(calendar.wheel.speed),
+    rain: F32(land.setting.rain) / 100,
+  }
+}
+
+fn cursor_now() -> Cursor? {
   pointer = try hand.pointer
-  Cursor { place: camera.place_at(pointer.point), tool: hand.tool, is_pressed: pointer.is_pressed }
+  Cursor {
+    place: camera().place_at(pointer.point),
+    tool: hand.tool,
+    is_pressed: pointer.is_pressed,
+  }
 }
 
 // Returns whether the field has changed, as the methods below do.
-pub fn World.advance(edit self, seconds: F64, camera: Camera) -> Bool {
-  @jumble_if_asked() | @use_tap(camera) | @use_held_tool(seconds, camera) | @pass_time(seconds)
+pub fn World.advance(edit self, seconds: F64) -> Bool {
+  @jumble_if_asked() | @use_tap() | @use_held_tool(seconds) | @pass_time(seconds)
 }
 
 fn World.jumble_if_asked(edit self) -> Bool {
@@ -34,14 +49,14 @@ fn World.jumble_if_asked(edit self) -> Bool {
   true
 }
 
-fn World.use_tap(edit self, camera: Camera) -> Bool {
+fn World.use_tap(edit self) -> Bool {
   point = hand.take_tap() else return false
-  @engine.use(hand.tool, camera.place_at(point), uses_in_tap)
+  @engine.use(hand.tool, camera().place_at(point), uses_in_tap)
   true
 }
 
-fn World.use_held_tool(edit self, seconds: F64, camera: Camera) -> Bool {
-  held = cursor_in(camera) else return false
+fn World.use_held_tool(edit self, seconds: F64) -> Bool {
+  held = cursor_now() else return false
   if not held.is_pressed { return false }
   @uses_due += seconds * uses_a_second
   uses = @uses_due.to_int_clamped()

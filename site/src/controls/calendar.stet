@@ -22,7 +22,7 @@ pub view Calendar() {
       on.pointerup={@wheel.let_go()}
       on.pointercancel={@wheel.let_go()}
     >
-      <div class="rim" style.rotate="{@wheel.years - @wheel.years.floor()}turn">
+      <div class="rim" style.rotate="{@wheel.phase()}turn">
         <Icon name={icons.leaf}/>
         <Icon name={icons.snowflake}/>
         <Icon name={icons.droplet}/>

@@ -31,6 +31,9 @@ pub type Wheel {
 
 pub fn Wheel.new(years: F64) -> Wheel { Wheel { years } }
 
+// How far round it is, from 0 to 1.
+pub fn Wheel.phase(self) -> F64 { @years - @years.floor() }
+
 // Autumn begins a little before the first frost.
 pub fn Wheel.season(self) -> Season {
   Season.all[((@years + 0.07) * 4).to_int_clamped().floor_mod(4)]

@@ -121,9 +121,9 @@ fn mineral(kind: F32) -> Rgb {
 // Lichen starts as pale green spots, and turns yellow and then orange as it spreads.
 fn with_lichen(bare: Rgb, lichen: F32, kind: F32, mark: Vec2) -> Rgb {
   spots = noise(mark * 1.7) * 0.7 + noise(mark * 6) * 0.3
-  age = lichen * (0.75 + direction(kind * 500).x * 0.35)
+  age = lichen * (0.72 + direction(kind * 500).x * 0.4)
   color = rgb(0.28, 0.44, 0.2)
-    .mix(rgb(0.58, 0.44, 0.03), smoothstep(0.15, 0.5, age))
-    .mix(rgb(0.75, 0.16, 0.015), smoothstep(0.5, 0.95, age))
-  bare.mix(color, smoothstep(0, 0.08, saturate(lichen).pow(0.45) * 0.76 - spots))
+    .mix(rgb(0.48, 0.38, 0.04), smoothstep(0.15, 0.5, age))
+    .mix(rgb(0.56, 0.115, 0.015), smoothstep(0.5, 0.95, age))
+  bare.mix(color, smoothstep(0, 0.08, saturate(lichen).pow(0.45) * 0.7 - spots))
 }

@@ -1,21 +1,40 @@
 // All that's drawn. It follows the field and never changes it, so it can be made again whenever the
 // browser takes the GPU away.
 import browser
+import gpu
 import graphics { Frame }
 import shading { Rgb, black, exp, mix, smoothstep, transparent }
 import ../engine { Engine }
 import ./camera { Camera }
 import ./cursor { Cursor }
+import ./flowers { Flower }
 import ./rocks { Rocks }
 import ./sky { Sky }
 import ./soil
 import ./terrain { Terrain }
+import ./weather { Weather }
+
+// What the controls say about a frame. `phase` is the time of year and `rain` is the slider, both
+// from 0 to 1.
+pub data Outlook { camera: Camera, cursor: Cursor?, phase: F32, years_a_second: F32, rain: F32 }
 
 // `blur` goes from 0 to 1 as the years fly by too fast to show each season.
-pub type Scene { rocks: Rocks, terrain: Terrain, time: F64 = 0.0, blur: F32 = 0 }
+pub type Scene {
+  rocks: Rocks,
+  terrain: Terrain,
+  flowers: gpu.Buffer<Flower>,
+  weather: Weather,
+  time: F64 = 0.0,
+  blur: F32 = 0,
+}
 
 pub fn Scene.new(engine: Engine) -> Scene {
-  Scene { rocks: Rocks(engine.stones()), terrain: Terrain(engine.survey()) }
+  Scene {
+    rocks: Rocks(engine.stones()),
+    terrain: Terrain(engine.survey()),
+    flowers: gpu.Buffer.of(flowers.sown()),
+    weather: Weather(),
+  }
 }
 
 // Call this when the field has changed.
@@ -24,23 +43,26 @@ pub fn Scene.follow(edit self, engine: Engine) {
   @terrain.follow(engine.survey())
 }
 
-pub fn Scene.step(edit self, seconds: F32, years_a_second: F32) {
-  @blur = mix(@blur, smoothstep(0.15, 0.5, years_a_second), 1 - exp(-seconds * 3))
+pub fn Scene.step(edit self, seconds: F32, outlook: Outlook) {
+  @blur = mix(@blur, smoothstep(0.15, 0.5, outlook.years_a_second), 1 - exp(-seconds * 3))
   @time += seconds
   @rocks.glide(seconds)
   @terrain.ease(seconds)
 }
 
-pub fn Scene.draw(self, canvas: HTMLCanvasElement, camera: Camera, years: F64, cursor: Cursor?) {
+pub fn Scene.draw(self, canvas: HTMLCanvasElement, outlook: Outlook) {
   var frame = Frame.new(canvas)
+  camera = outlook.camera
   view = camera.view()
-  sky = Sky(F32(years - years.floor()), @blur, F32(@time), view.size.y / F32(frame.height))
+  sky = Sky(outlook.phase, @blur, F32(@time), view.size.y / F32(frame.height))
   maps = @terrain.maps(edit frame)
   picture = frame.render_to_texture(frame.width, frame.height, transparent, (edit pass) => {
     pass.camera = view
     pass.fill(pixel => soil.color_at(pixel.position_2d(), maps, sky))
+    flowers.draw(@flowers, edit pass, camera, maps, sky)
     @rocks.draw(edit pass, camera, sky)
-    if cursor is some(shown) { shown.draw(edit pass, sky) }
+    @weather.draw(edit pass, camera, sky, outlook.rain)
+    if outlook.cursor is some(shown) { shown.draw(edit pass, sky) }
   })
 
   frame.render_to_screen(black, (edit pass) => pass.fill(pixel => {

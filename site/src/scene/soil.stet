@@ -54,23 +54,24 @@ fn Spot.mud(self, sky: Sky) -> Surface {
 fn Spot.moss(self, sky: Sky) -> Surface {
   hue = smoothstep(0.25, 0.8, @coarse * 0.75 + @piece.luck * 0.25)
   straw = smoothstep(0.55, 1, noise(@place * 0.07) * 0.75 + @piece.luck * 0.3)
+  leaves = noise(@place * 7 + @piece.offset * 5)
   green =
     rgb(0.012, 0.048, 0.028).mix(rgb(0.085, 0.13, 0.022), hue).mix(rgb(0.17, 0.135, 0.03), straw)
   turned = rgb(0.17, 0.022, 0.018).mix(rgb(0.27, 0.15, 0.02), hue)
   color = green.mix(turned, saturate((sky.autumn + sky.winter) * 1.6 - @piece.luck * 0.6))
   Surface {
-    color: color * (0.55 + @fine * 0.9),
+    color: color * (0.3 + @fine * 0.7 + leaves * 0.45 + smoothstep(0, 0.45, @piece.edge) * 0.25),
     lean: @piece.offset * smoothstep(0, 0.3, @piece.edge) * 0.8,
   }
 }
 
 fn Spot.hoar(self) -> Surface {
-  Surface { color: rgb(0.42, 0.56, 0.74) * (0.6 + @fine * 0.8), lean: Vec2.zero() }
+  Surface { color: rgb(0.5, 0.72, 1) * (0.45 + noise(@place * 9) * 0.9), lean: Vec2.zero() }
 }
 
 // Hoar shows where the frost has got to, so it can be seen creeping out from the stones.
 fn Spot.hoar_cover(self) -> F32 {
-  smoothstep(0.06, 0.4, @patch.frost * (0.3 + @fine * 1.4)) * 0.55
+  smoothstep(0.1, 0.36, @patch.frost * (0.45 + @fine * 1.1)) * 0.6
 }
 
 fn Spot.snow(self) -> Surface {
