@@ -8,6 +8,7 @@ import ./rules/plot { Plot }
 import ./rules/slope { Slope }
 import ./rules/stones { Stone }
 import ./scene/flowers
+import ./scene/fox { Fox }
 
 with test_tabs
 
@@ -312,4 +313,19 @@ test "on a winter's night, flakes fall and the aurora lights part of the snow" {
   )
   expect 2 <= snow.count(color => color.r > 170) < snow.size / 20
   expect snow.size / 10 < snow.count(color => color.g > color.r + 50) < snow.size / 2
+}
+
+test "in winter the fox is white, and leaves prints in the snow" {
+  set_time_limit(5m)
+  (field, tab) = (field_after(57), open_field())
+  wait(14s)
+  look(tab)
+  var fox = Fox()
+  for _ in 0..56 { fox.step(0.25, none) }
+  spine = [-1, 0, 1].map(along => fox.place + shading.direction(fox.heading) * F32(along))
+  expect color_of(tab, spine).r > 165
+
+  open_ground = Set.of(soil_where(field, _ => true).map(lattice.cell_at))
+  prints = fox.prints.filter(print => open_ground.has(lattice.cell_at(print)))
+  expect color_of(tab, prints).g < color_of(tab, prints.map(print => print + vec2(0, 0.6))).g - 15
 }

@@ -8,6 +8,8 @@ import ../engine { Engine }
 import ./camera { Camera }
 import ./cursor { Cursor }
 import ./flowers { Flower }
+import ./fox { Fox }
+import ./fox_look
 import ./rocks { Rocks }
 import ./sky { Sky }
 import ./soil
@@ -24,6 +26,7 @@ pub type Scene {
   terrain: Terrain,
   flowers: gpu.Buffer<Flower>,
   weather: Weather,
+  fox: Fox = Fox(),
   time: F64 = 0.0,
   blur: F32 = 0,
 }
@@ -46,6 +49,7 @@ pub fn Scene.follow(edit self, engine: Engine) {
 pub fn Scene.step(edit self, seconds: F32, outlook: Outlook) {
   @blur = mix(@blur, smoothstep(0.15, 0.5, outlook.years_a_second), 1 - exp(-seconds * 3))
   @time += seconds
+  @fox.step(seconds, outlook.cursor?.place)
   @rocks.glide(seconds)
   @terrain.ease(seconds)
 }
@@ -59,8 +63,10 @@ pub fn Scene.draw(self, canvas: HTMLCanvasElement, outlook: Outlook) {
   picture = frame.render_to_texture(frame.width, frame.height, transparent, (edit pass) => {
     pass.camera = view
     pass.fill(pixel => soil.color_at(pixel.position_2d(), maps, sky))
+    fox_look.draw_trail(@fox, edit pass, camera, sky)
     flowers.draw(@flowers, edit pass, camera, maps, sky)
     @rocks.draw(edit pass, camera, sky)
+    fox_look.draw(@fox, edit pass, camera, sky)
     @weather.draw(edit pass, camera, sky, outlook.rain)
     if outlook.cursor is some(shown) { shown.draw(edit pass, sky) }
   })

@@ -1,0 +1,16 @@
+test "in five minutes it roams over much of the field, and its trail doesn't grow for ever" {
+  var fox = Fox(), squares = Set<(Int, Int)>()
+  for _ in 0..300 * 30 {
+    fox.step(1.0 / 30, none)
+    squares.add(((fox.place.x / 20).to_int_clamped(), (fox.place.y / 20).to_int_clamped()))
+  }
+
+  expect squares.size > 25 and fox.prints.size == 140
+}
+
+test "it runs from a hand, whichever side that comes from" {
+  var fox = Fox()
+  hand = fox.place + direction(F32(each(0..6))) * 5
+  for _ in 0..60 { fox.step(1.0 / 30, hand) }
+  expect lattice.way(hand, fox.place).length() > 17
+}
