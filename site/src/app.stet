@@ -6,7 +6,9 @@ import site
 import widgets/tooltips { Tooltips }
 import ./controls/calendar { Calendar }
 import ./controls/hand { Tools }
+import ./controls/keys
 import ./controls/land { Land }
+import ./controls/title { Title }
 import ./controls/viewport { Viewport }
 import ./scene/scene { Scene }
 import ./world { World, outlook }
@@ -15,6 +17,7 @@ const config = site.Config { wasm: ["site/src/engine"] }
 
 var has_gpu: Bool? = none
 var gpus_found = 0
+var has_world = false
 
 // A browser may take its GPU away, as after a long sleep, and then have none for a while.
 task find_gpu {
@@ -35,6 +38,7 @@ task play {
   run while @gpus_found > 0 and viewport.canvas is some(canvas)
 
   var world = World()
+  @has_world = true
   loop {
     if @has_gpu == true { await show(edit world, canvas) }
     await sleep(100ms)
@@ -61,14 +65,19 @@ fn show(edit world: World, canvas: HTMLCanvasElement) {
 }
 
 view Page() {
-  <main class="dark">
+  <main class="dark" on.keydown={keys.press(event)}>
     <Viewport/>
     <div class="controls">
+      <Title/>
       <Land/>
       <Tools/>
       <Calendar/>
     </div>
-    if @has_gpu == false { <p class="notice" role="alert">"This page needs WebGPU."</p> }
+    if @has_gpu == false {
+      <p class="notice" role="alert">"This page needs WebGPU."</p>
+    } else if not @has_world {
+      <p class="notice" role="status">"The first winters are passing…"</p>
+    }
     <Tooltips/>
   </main>
 }

@@ -329,3 +329,36 @@ test "in winter the fox is white, and leaves prints in the snow" {
   prints = fox.prints.filter(print => open_ground.has(lattice.cell_at(print)))
   expect color_of(tab, prints).g < color_of(tab, prints.map(print => print + vec2(0, 0.6))).g - 15
 }
+
+test "the keys work the controls, but the rain slider keeps its own arrows" {
+  set_time_limit(5m)
+  tab = open_field()
+  for key in ["3", "p", "right", "right", "left"] { tab.press(key) }
+  expect tab.attribute("Water", "aria-pressed") == "true"
+  expect tab.attribute("Pause", "aria-pressed") == "true"
+  tab.press_in("Rain", "right")
+  expect tab.value("Rain") == "51" and tab.is_visible("5° slope")
+
+  tab.press_in("Water", "s")
+  wait(2s)
+  expect date_on(tab) == ["Summer", "Year 18"]
+}
+
+test "a dialog explains the toy" {
+  tab = open_tab("/")
+  tab.click("How it works")
+  expect tab.is_visible("Nobody arranged these stones") and tab.is_visible("Spin the wheel")
+  tab.click("Close")
+  expect not tab.is_visible("Nobody arranged these stones")
+}
+
+test "the controls fit a phone, either way up" {
+  (width, height) = each((360, 700), (640, 340))
+  tab = open_tab("/")
+  tab.resize(width, height)
+  boxes = tab.bounding_boxes(css(".dial, .bar"))
+  for index, box in boxes {
+    expect box.x >= 0 and box.x + box.width <= F64(width) and box.y + box.height <= F64(height)
+    expect not boxes[..index].any(other => other.overlaps(box))
+  }
+}

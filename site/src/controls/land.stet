@@ -25,6 +25,10 @@ expect slope_toward(5.0, -5.0) == Slope {}
 expect slope_toward(30.0, -40.0) == Slope { x: 30, y: -40 }
 expect slope_toward(-300.0, 400.0) == Slope { x: -60, y: 80 }
 
+pub fn tilt_by(x: Int, y: Int) {
+  @setting.slope = slope_toward(F64(@setting.slope.x + x), F64(@setting.slope.y + y))
+}
+
 fn describe(slope: Slope) -> Text {
   degrees = F64(slope.x).hypot(F64(slope.y)) / 5
   if degrees == 0 { "Flat" } else { "{degrees.to_fixed(0)}° slope" }
@@ -60,7 +64,14 @@ pub view Land() {
     </div>
     <label class="bar" data-tip="More rain joins the rings into a net">
       <Icon name={icons.cloud_rain}/>
-      <input type="range" aria-label="Rain" min="0" max="100" value={edit @setting.rain}/>
+      <input
+        type="range"
+        aria-label="Rain"
+        min="0"
+        max="100"
+        value={edit @setting.rain}
+        on.keydown={if event.key.starts_with("Arrow") { event.stop_propagation() }}
+      />
     </label>
   </section>
 }

@@ -1,0 +1,46 @@
+// The title, and the dialog that explains the toy.
+import icons { Icon }
+import widgets/dialog { Dialog }
+import widgets/shortcuts
+import ./keys
+
+pub view Title() {
+  var is_explaining = false
+
+  <header class="title bar">
+    <div>
+      <h1>"Stones Sorted by Frost"</h1>
+      <small>"Scatter stones, tilt the ground, and spin the wheel."</small>
+    </div>
+    <button aria-label="How it works" data-tip="How it works" on.click={@is_explaining = true}>
+      <Icon name={icons.info}/>
+    </button>
+  </header>
+  if @is_explaining {
+    <Dialog class="about" aria-label="How it works" on.close={@is_explaining = false}>
+      <header class="row">
+        <h2>"Nobody arranged these stones"</h2>
+        <button class="end" on.click={@is_explaining = false}>"Close"</button>
+      </header>
+      <Explanation/>
+      <shortcuts.Sheet commands={keys.commands}/>
+    </Dialog>
+  }
+}
+
+view Explanation() {
+  <p>
+    "Frost runs into the ground through the stones, and creeps out into the soil. "
+    "Damp soil swells as it freezes, and shoves stones toward other stones. "
+    "After a few winters they lie in rings. Rain joins the rings into a net, "
+    "and a slope draws them out into stripes."
+  </p>
+  <p>
+    "Lichen shows how long a stone has lain still: first green, then yellow, then orange. "
+    "One move rubs it off. No stone is ever added or lost, "
+    "so those that you scatter come from elsewhere in the field."
+  </p>
+  <p>
+    "Scroll or pinch to look closer. To look around, drag with the right button or two fingers."
+  </p>
+}
