@@ -1,83 +1,20 @@
 import shading { Vec2, vec2 }
-import test_tabs { BrowserTab, TestColor, css, open_blank_tab, open_tab, wait }
+import test_tabs { BrowserTab, TestColor, css, open_tab, wait }
 import ./engine { first_field }
+import ./looking {
+  color_of, colors_at, field_after, look, open_field, pixel_of, soil_where, stones_where,
+}
 import ./rules/field { Field }
 import ./rules/ground { Setting }
-import ./rules/lattice { center_of }
-import ./rules/plot { Plot }
+import ./rules/lattice
 import ./rules/slope { Slope }
-import ./rules/stones { Stone }
 import ./scene/flowers
 import ./scene/fox { Fox }
 
 with test_tabs
 
-// In this window the view is 88.46 cells high, and the field's middle is in the middle.
-const window_size = vec2(640, 400)
-const pixels_in_cell: F32 = 400 / 88.46
-
-fn open_field() -> BrowserTab {
-  tab = open_blank_tab()
-  tab.add_gpu()
-  tab.resize(640, 400)
-  tab.set_frame_rate(4)
-  tab.set_gpu_drawing(false)
-  tab.visit("/")
-  tab
-}
-
-// Drawing is slow in a test, so it's only on for the frame that is looked at.
-fn look(tab: BrowserTab) {
-  tab.set_gpu_drawing(true)
-  wait(250ms)
-  tab.set_gpu_drawing(false)
-}
-
-fn pixel_of(place: Vec2) -> Vec2 {
-  (place - vec2(80.25, 50.23)) * pixels_in_cell + window_size / 2
-}
-
-fn is_in_view(place: Vec2) -> Bool {
-  (pixel_of(place) / window_size - 0.5).max_abs_component() < 0.45
-}
-
-fn colors_at(tab: BrowserTab, places: [Vec2]) -> List<TestColor> {
-  pixels = places.filter(is_in_view).map(pixel_of)
-  pixels.map(pixel => tab.color_at(css("canvas"), F64(pixel.x), F64(pixel.y)))
-}
-
-// The mean color of about 24 of these places, from all over the view.
-fn color_of(tab: BrowserTab, places: [Vec2]) -> TestColor {
-  in_view = places.filter(is_in_view)
-  colors = colors_at(tab, in_view.chunks(in_view.size.ceil_div(24)).map(group => group[0]))
-  (r, g, b) = (colors.sum(c => c.r), colors.sum(c => c.g), colors.sum(c => c.b))
-  TestColor { r: r / colors.size, g: g / colors.size, b: b / colors.size }
-}
-
 test "a browser without WebGPU is told so" {
   expect open_tab("/").is_visible("This page needs WebGPU.")
-}
-
-// The field that the page has after this many ticks.
-fn field_after(ticks: Int, setting: Setting = Setting {}) -> Field {
-  var field = first_field()
-  for _ in 0..ticks { field.step(setting) }
-  field
-}
-
-fn stones_where(field: Field, is_wanted: fn(Stone) -> Bool) -> List<Vec2> {
-  field.stones.all.filter(is_wanted).map(stone => center_of(stone.cell))
-}
-
-// Only soil that has no stone beside it counts, since a rock may overhang its cell. Nor does soil
-// that may have a flower.
-fn soil_where(field: Field, is_wanted: fn(Plot) -> Bool) -> List<Vec2> {
-  flowery = Set.of(flowers.sown().map(flower => lattice.cell_at(flower.place)))
-  List
-    .filled_by(lattice.cell_count, cell => cell)
-    .filter(cell => not field.stones.is_stony[cell] and field.stones.count_around(cell) == 0)
-    .filter(cell => is_wanted(field.plots[cell]) and not flowery.has(cell))
-    .map(cell => center_of(cell))
 }
 
 test "the first summer shows stones, lichen, moss, mud and pools where the rules have them" {
