@@ -30,6 +30,11 @@ pub fn Field.step(edit self, setting: Setting) {
     heaves_only_if_damp_and_freezing((old @plots)[cell], @plots[cell], temperature(old @tick))
   }
 
+  // Whatever the rule for heaving says, nothing swells in the warm half of the year.
+  claim if old @tick >= 48 {
+    every cell in 0..cell_count { @plots[cell].heave <= (old @plots)[cell].heave }
+  }
+
   air = temperature(@tick)
   next = ground.step(@plots, @stones.is_stony, air, setting)
   @stones.move_all(sorting.goals(@stones, @plots, next, setting, edit @rng))

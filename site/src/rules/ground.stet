@@ -22,7 +22,7 @@ pub fn Setting.usual_water(self) -> Int { 1550 + @rain * 4 + @clinging_water() }
 pub fn Setting.mire(self) -> Int { damp + (damp - @clinging_water()) * 2 / 3 }
 
 // A dome follows its plot's heave, and water returns to its usual level, over about this many
-// ticks. These and the suction set the size of the rings.
+// ticks. These and the pull in seepage.stet set the size of the rings.
 const dome_ticks = 60
 const water_ticks = 300
 

@@ -1,13 +1,14 @@
 // Where the frost would move each stone. A swelling dome pushes its stones out to the dry ground,
 // and in the thaw they slump back toward its soft edge. Between the two, they pack into a ring.
 import random { Rng }
+import ./ground { Setting }
 import ./lattice { Cell, Direction, neighbor }
 import ./plot { Plot }
-import ./ground { Setting }
 import ./stones { Stones }
 
 // A stone moves if the pushes on it come to more than the friction. They're all measured as a
-// difference in the dome's height is.
+// difference in the dome's height is. Freezing ground grips a stone too, which keeps stones from
+// sliding along a net's walls and into its corners.
 const friction = 60
 const grip_of_frost = 40
 const most_luck = 64

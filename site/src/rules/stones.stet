@@ -50,6 +50,10 @@ pub fn Stones.move(edit self, id: StoneId, to: Cell) {
 // Moves each stone in turn to its goal, if that's soil.
 pub fn Stones.move_all(edit self, goals: [Cell]) {
   require goals.size == stone_count
+  claim every id, before in old @all {
+    @all[id] == before or @all[id] == Stone { cell: goals[id], lichen: 0 }
+  }
+
   claim still_stones_keep_lichen(old self, self)
 
   for id in 0..stone_count { @move(id, goals[id]) }
