@@ -299,3 +299,22 @@ test "the controls fit a phone, either way up" {
     expect not boxes[..index].any(other => other.overlaps(box))
   }
 }
+
+fn is_blue(color: TestColor) -> Bool { color.b > color.r + 40 }
+
+test "on a tilted field, water lands under the finger that pours it" {
+  set_time_limit(5m)
+  tab = open_field()
+  for key in ["p", "3", "right", "right", "right", "right"] { tab.press(key) }
+  under_finger = circle(vec2(26, 43), 2)
+  look(tab)
+  expect not colors_at(tab, under_finger).any(is_blue)
+
+  tab.finger_down(css("canvas"), 75.0, 167.0)
+  wait(2s)
+  tab.finger_up()
+  look(tab)
+
+  // Stones stand out of the water at the other places.
+  expect colors_at(tab, under_finger).count(is_blue) >= 3
+}
