@@ -168,7 +168,7 @@ test "each tool works under the pointer, where a ring shows its reach" {
   expect color_of(tab, circle(stony_wall, 5)).b > 200
 }
 
-test "jumbling strews stones over the moss, and the frost sorts them again" {
+test "jumbling strews bare stones about, and then rings and lichen come back" {
   set_time_limit(5m)
   var field = first_field()
   tab = open_field()
@@ -177,8 +177,12 @@ test "jumbling strews stones over the moss, and the frost sorts them again" {
   wait(3s)
   look(tab)
   was_open = Set.of(soil_where(field, plot => plot.water < 600).map(lattice.cell_at))
+  before = copy field.stones.all
   field.jumble(Setting {})
   expect color_of(tab, stones_where(field, stone => was_open.has(stone.cell))).b > 140
+  were_oldest = List.filled_by(before.size, id => id).filter(id => before[id].lichen > 480)
+  rubbed = color_of(tab, were_oldest.map(id => lattice.center_of(field.stones.all[id].cell)))
+  expect rubbed.r < rubbed.b + 20
 
   tab.click("Hurry")
   wait(9s)
@@ -186,6 +190,8 @@ test "jumbling strews stones over the moss, and the frost sorts them again" {
   wait(3s)
   look(tab)
   for _ in 0..9 * 96 { field.step(Setting {}) }
+  stillest = color_of(tab, stones_where(field, stone => stone.lichen > 400))
+  expect stillest.r > stillest.b + 35
   pool = color_of(tab, soil_where(field, plot => plot.water > 7000))
   expect pool.b > pool.r + 30
 }
