@@ -20,7 +20,7 @@ To run it:
 These are proved of the field, which is 18,618 cells whose state is kept in whole numbers:
 
 - **Stones and soil only trade places.** There are always 5,600 stony cells and 13,018 of soil, and no two stones share a cell, whatever the frost or a hand does.
-- **Ground heaves only where it's damp and freezing.** A cell's own ice swells only if its water is above the damp level, the air is below zero and its frost is going deeper. It never swells in the warm half of the year, or because of a tool. The dome that you see is that heave spread over the neighbors, so its skirt can lift dry ground a little.
+- **Ground heaves only where it's damp and freezing.** A cell's ice swells, and its dome rises, only if its water is above the damp level, the air is below zero and its frost is going deeper. The dome is the height that's drawn and that pushes the stones, and it never rises by more than that cell's own ice does. Neither grows in the warm half of the year, or because of a tool.
 - **A stone loses its lichen only when it moves.** After a tick or a use of a tool, a stone that's still in its cell has at least the lichen that it had. A move leaves that stone bare, and changes no other. Jumbling moves each stone several times, so one may land bare where it began.
 - **Frost enters stones fastest.** In the same freezing air, and from the same start, a stony cell freezes deeper in a tick than a cell of soil, until it's frozen through.
 

@@ -190,7 +190,9 @@ test "jumbling strews bare stones about, and then rings and lichen come back" {
   wait(3s)
   look(tab)
   for _ in 0..9 * 96 { field.step(Setting {}) }
-  stillest = color_of(tab, stones_where(field, stone => stone.lichen > 400))
+
+  // Lichen grows in spots, so a few stones would give a noisy mean.
+  stillest = color_of(tab, stones_where(field, stone => stone.lichen > 400), most: 300)
   expect stillest.r > stillest.b + 35
   pool = color_of(tab, soil_where(field, plot => plot.water > 7000))
   expect pool.b > pool.r + 30

@@ -44,10 +44,10 @@ pub fn colors_at(tab: BrowserTab, places: [Vec2]) -> List<TestColor> {
   pixels.map(pixel => tab.color_at(css("canvas"), F64(pixel.x), F64(pixel.y)))
 }
 
-// The mean color of about 24 of these places, from all over the view.
-pub fn color_of(tab: BrowserTab, places: [Vec2]) -> TestColor {
+// The mean color of about `most` of these places, from all over the view.
+pub fn color_of(tab: BrowserTab, places: [Vec2], most: Int = 24) -> TestColor {
   in_view = places.filter(is_in_view)
-  colors = colors_at(tab, in_view.chunks(in_view.size.ceil_div(24)).map(group => group[0]))
+  colors = colors_at(tab, in_view.chunks(in_view.size.ceil_div(most)).map(group => group[0]))
   (r, g, b) = (colors.sum(c => c.r), colors.sum(c => c.g), colors.sum(c => c.b))
   TestColor { r: r / colors.size, g: g / colors.size, b: b / colors.size }
 }

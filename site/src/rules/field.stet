@@ -3,7 +3,7 @@ import random { Rng }
 import shading { Vec2 }
 import ./ground { Setting }
 import ./lattice { Cell, cell_count }
-import ./plot { Plot, full, heaves_only_if_damp_and_freezing }
+import ./plot { Plot, full, heaves_only_if_damp_and_freezing, rises_only_by_its_own_ice }
 import ./seasons { Tick, temperature, ticks_in_year }
 import ./sorting
 import ./stones { Stones, still_stones_keep_lichen }
@@ -28,11 +28,15 @@ pub fn Field.step(edit self, setting: Setting) {
   claim still_stones_keep_lichen(old @stones, @stones)
   claim every cell in 0..cell_count {
     heaves_only_if_damp_and_freezing((old @plots)[cell], @plots[cell], temperature(old @tick))
+      and rises_only_by_its_own_ice((old @plots)[cell], @plots[cell])
   }
 
   // Whatever the rule for heaving says, nothing swells in the warm half of the year.
   claim if old @tick >= 48 {
-    every cell in 0..cell_count { @plots[cell].heave <= (old @plots)[cell].heave }
+    every cell in 0..cell_count {
+      @plots[cell].heave <= (old @plots)[cell].heave
+        and @plots[cell].dome <= (old @plots)[cell].dome
+    }
   }
 
   air = temperature(@tick)
@@ -51,7 +55,9 @@ fn is_snowbank_melting(tick: Tick) -> Bool { 67 <= tick < 70 }
 
 pub fn Field.use(edit self, tool: Tool, hand: Vec2) {
   claim still_stones_keep_lichen(old @stones, @stones)
-  claim every cell in 0..cell_count { @plots[cell].heave == (old @plots)[cell].heave }
+  claim every cell in 0..cell_count {
+    @plots[cell] == Plot { ..(old @plots)[cell], water: @plots[cell].water }
+  }
 
   match tool {
     :scatter => @stones.move_all(tools.scattered(@stones, hand, edit @rng))
@@ -62,7 +68,7 @@ pub fn Field.use(edit self, tool: Tool, hand: Vec2) {
 
 // Strews the stones again and levels the ground, so that the sorting starts over.
 pub fn Field.jumble(edit self, setting: Setting) {
-  claim @plots.all(plot => plot.heave == 0)
+  claim @plots.all(plot => plot.heave == 0 and plot.dome == 0)
 
   @stones.jumble(edit @rng)
   @plots = @plots.map(plot => Plot { frost: plot.frost, water: setting.usual_water() })

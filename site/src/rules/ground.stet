@@ -1,7 +1,9 @@
 // How plots act on their neighbors. Ice sucks water toward itself, so ground that has heaved gets
 // damper and heaves more, while the ground around it dries. That breaks an even field into domes.
 import ./lattice { cell_count }
-import ./plot { Level, Plot, damp, full, heaves_only_if_damp_and_freezing }
+import ./plot {
+  Level, Plot, damp, full, heaves_only_if_damp_and_freezing, rises_only_by_its_own_ice,
+}
 import ./seasons { Temperature }
 import ./seepage { Sponges }
 import ./slope { Slope }
@@ -21,9 +23,9 @@ pub fn Setting.usual_water(self) -> Int { 1550 + @rain * 4 + @clinging_water() }
 // damp and mire is where stones go to and fro, and this keeps it narrow in any rain.
 pub fn Setting.mire(self) -> Int { damp + (damp - @clinging_water()) * 2 / 3 }
 
-// A dome follows its plot's heave, and water returns to its usual level, over about this many
+// A plot's strain follows its heave, and water returns to its usual level, over about this many
 // ticks. These and the pull in seepage.stet set the size of the rings.
-const dome_ticks = 60
+const strain_ticks = 60
 const water_ticks = 300
 
 // The ground one tick later.
@@ -32,39 +34,42 @@ pub fn step(plots: [Plot], is_stony: [Bool], air: Temperature, setting: Setting)
   claim result.size == cell_count
   claim every cell in 0..cell_count {
     heaves_only_if_damp_and_freezing(plots[cell], result[cell], air)
+      and rises_only_by_its_own_ice(plots[cell], result[cell])
   }
 
   chills = seepage.evening_out(plots.map(plot => F32(plot.frost)), _ => 1.0 / 6)
-  domes = plots.map(plot => F32(plot.dome))
-  lifts = dome_lifts(domes, setting.slope)
-  inflows = water_inflows(plots, domes, setting)
+  strains = plots.map(plot => F32(plot.strain))
+  lifts = lifts_by_neighbors(strains, setting.slope)
+  inflows = water_inflows(plots, strains, setting)
   List.filled_by(cell_count, cell => {
     var next = plots[cell]
     next.freeze_or_thaw(air, is_stony[cell], plus(next.frost, chills[cell]))
     next.water = plus(next.water, inflows[cell])
-    next.dome = plus(next.dome, lifts[cell] + F32(next.heave - next.dome) / dome_ticks)
+    next.strain = plus(next.strain, lifts[cell] + F32(next.heave - next.strain) / strain_ticks)
+    next.follow_strain(plots[cell].heave)
     next
   })
 }
 
 fn plus(level: Level, change: F32) -> Level { (F32(level) + change + 0.5).to_int_clamped(0, full) }
 
-// How far each plot's neighbors lift it. Those uphill count for more, so domes creep down a slope.
-fn dome_lifts(domes: [F32], slope: Slope) -> List<F32> {
+// The strain that each plot gains from its neighbors. Those uphill count for more, so domes creep
+// down a slope.
+fn lifts_by_neighbors(strains: [F32], slope: Slope) -> List<F32> {
   seepage.evening_out(
-    domes,
+    strains,
     direction => F32(14 * slope.ease(direction) - slope.fall(direction)) / 10_000,
   )
 }
 
 // Water soaks outward, is sucked toward the domes, and is topped up or drained away.
-fn water_inflows(plots: [Plot], domes: [F32], setting: Setting) -> List<F32> {
+fn water_inflows(plots: [Plot], strains: [F32], setting: Setting) -> List<F32> {
   (clinging, usual) = (setting.clinging_water(), F32(setting.usual_water()))
   water = plots.map(plot => F32(plot.water))
   soaked = seepage.evening_out(water, direction => F32(12 * setting.slope.ease(direction)) / 10_000)
   free = plots.map(plot => F32(max(plot.water - clinging, 0)))
   room = water.map(level => 1 - level / full)
-  sucked = Sponges { dome: domes, water: free, room }.suction()
+  sucked = Sponges { strain: strains, water: free, room }.suction()
   List.filled_by(
     cell_count,
     cell => soaked[cell] + sucked[cell] + (usual - water[cell]) / water_ticks,

@@ -11,17 +11,17 @@ test "frost goes in through a stone, and spreads from there into the soil" {
   expect plots[middle].frost > plots[middle + 1].frost > plots[middle + 20].frost > 0
 }
 
-test "a dome draws water from the ground around it" {
+test "strained ground draws water from the ground around it" {
   var plots = even_ground()
-  plots[middle].dome = 3000
+  plots[middle].strain = 3000
   plots = step(plots, List.filled(cell_count, false), 0, Setting {})
   expect plots[middle].water > plots[middle + 20].water > plots[middle + 1].water
 }
 
-test "a dome spreads most downhill, and least across the slope" {
+test "strain spreads most downhill, and least across the slope" {
   var plots = even_ground()
-  plots[middle].dome = 3000
+  plots[middle].strain = 3000
   plots = step(plots, List.filled(cell_count, false), 0, Setting { slope: Slope { x: 80 } })
   across = lattice.neighbor(middle, :south_east)
-  expect plots[middle + 1].dome > plots[middle - 1].dome > plots[across].dome
+  expect plots[middle + 1].strain > plots[middle - 1].strain > plots[across].strain
 }

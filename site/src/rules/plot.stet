@@ -9,8 +9,15 @@ pub const damp = 1000
 pub type Level = Int where 0 <= it <= full
 
 // `frost` is how deep the ground is frozen, and `heave` is how far its own ice has swollen it.
-// Ground is stiff, so the heave of many plots lifts one smooth `dome`.
-pub data Plot { frost: Level = 0, water: Level, heave: Level = 0, dome: Level = 0 }
+// Ground is stiff, so the heave of many plots spreads, slowly, into one smooth `strain`. `dome` is
+// the height that's drawn and that pushes the stones, and it follows the strain where it can.
+pub data Plot {
+  frost: Level = 0,
+  water: Level,
+  heave: Level = 0,
+  strain: Level = 0,
+  dome: Level = 0,
+}
 
 // `frost_around` is the neighbors' mean, which the frost catches up with as it goes.
 pub fn Plot.freeze_or_thaw(edit self, air: Temperature, is_stony: Bool, frost_around: Level) {
@@ -22,7 +29,7 @@ pub fn Plot.freeze_or_thaw(edit self, air: Temperature, is_stony: Bool, frost_ar
   }
 
   claim @frost == next_frost(old @frost, air, is_stony, frost_around)
-  claim @water == old @water and @dome == old @dome
+  claim @water == old @water and @strain == old @strain and @dome == old @dome
 
   frost = next_frost(@frost, air, is_stony, frost_around)
   if frost > @frost and @water > damp {
@@ -46,9 +53,21 @@ fn next_frost(frost: Level, air: Temperature, is_stony: Bool, frost_around: Leve
   max(frost - 2 * air * conductance + min(from_around, 0), 0)
 }
 
+// The strain goes on spreading in summer and under dry ground, where nothing may rise. So the dome
+// sinks with it freely, but rises no more than the plot's own ice has since `heave_before`.
+pub fn Plot.follow_strain(edit self, heave_before: Level) {
+  @dome = min(@strain, @dome + max(@heave - heave_before, 0))
+}
+
 // Freezing means that the air is below zero and that the frost is still going deeper.
 pub spec fn heaves_only_if_damp_and_freezing(before: Plot, after: Plot, air: Temperature) -> Bool {
-  after.heave <= before.heave or (before.water > damp and air < 0 and after.frost > before.frost)
+  if after.heave > before.heave or after.dome > before.dome {
+    before.water > damp and air < 0 and after.frost > before.frost
+  }
+}
+
+pub spec fn rises_only_by_its_own_ice(before: Plot, after: Plot) -> Bool {
+  if after.dome > before.dome { after.dome - before.dome <= after.heave - before.heave }
 }
 
 pub proof fn frost_enters_stones_fastest(frost: Level, air: Temperature, frost_around: Level) {

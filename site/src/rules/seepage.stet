@@ -20,18 +20,19 @@ simd fn add_differences(edit gains: [F32], here: [F32], there: [F32], share: F32
   for cell in 0..gains.size { gains[cell] += (there[cell] - here[cell]) * share }
 }
 
-// For each cell, its dome's height, the water that's free to leave it, and the fraction of it that
+// For each cell, its strain, the water that's free to leave it, and the fraction of it that
 // has room for more.
-pub data Sponges { dome: [F32], water: [F32], room: [F32] }
-  where dome.size == water.size == room.size
+pub data Sponges { strain: [F32], water: [F32], room: [F32] }
+  where strain.size == water.size == room.size
 
-// For each cell, the water that it sucks from lower neighbors, less what higher ones suck from it.
+// For each cell, the water that it sucks from less strained neighbors, less what the others suck
+// from it.
 pub fn Sponges.suction(self) -> List<F32> {
-  (dome, water, room) = (Padded(@dome), Padded(@water), Padded(@room))
+  (strain, water, room) = (Padded(@strain), Padded(@water), Padded(@room))
   var gains = List.filled(cell_count, F32(0))
   for direction in Direction.all {
     neighbors = Sponges {
-      dome: dome.toward(direction),
+      strain: strain.toward(direction),
       water: water.toward(direction),
       room: room.toward(direction),
     }
@@ -42,15 +43,16 @@ pub fn Sponges.suction(self) -> List<F32> {
   gains
 }
 
-// The share of a cell's water that a neighbor takes for each level that it's higher, and the most.
+// The share of a cell's water that a neighbor takes for each level of strain that it has over the
+// cell, and the most.
 const pull: F32 = 0.0008
 const most_pull: F32 = 0.07
 
 simd fn add_suction(edit gains: [F32], here: Sponges, there: Sponges) {
-  require gains.size == here.dome.size == there.dome.size
+  require gains.size == here.strain.size == there.strain.size
 
   for cell in 0..gains.size {
-    rise = here.dome[cell] - there.dome[cell]
+    rise = here.strain[cell] - there.strain[cell]
     (inward, outward) = (there.water[cell] * here.room[cell], here.water[cell] * there.room[cell])
     gains[cell] += (rise * pull).clamp(-most_pull, most_pull)
       * (if rise > 0 { inward } else { outward })

@@ -13,7 +13,7 @@ test "the whole field's neighbors are each cell's own" {
 }
 
 test "suction moves water without making any" {
-  gains = Sponges { dome: uneven(0, 300), water: uneven(1, 3000), room: uneven(2, 1) }.suction()
+  gains = Sponges { strain: uneven(0, 300), water: uneven(1, 3000), room: uneven(2, 1) }.suction()
   expect gains.sum(gain => F64(gain).abs()) > 1_000_000
   expect gains.sum(gain => F64(gain)).abs() < 1
 }

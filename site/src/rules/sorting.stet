@@ -12,7 +12,7 @@ import ./stones { Stones }
 const friction = 60
 const grip_of_frost = 40
 const most_luck = 64
-const pull_of_a_stone = 8
+const pull_of_a_stone = 6
 
 // A cell for each stone, which is its own or the next. `before` and `after` are the ground at the
 // start and the end of a tick.
