@@ -6,7 +6,7 @@ import ./lattice { Cell, cell_count }
 import ./plot { Plot, full, heaves_only_if_damp_and_freezing, rises_only_by_its_own_ice }
 import ./seasons { Tick, temperature, ticks_in_year }
 import ./sorting
-import ./stones { Stones, still_stones_keep_lichen }
+import ./stones { Stones, only_moved_stones_are_rubbed_bare, still_stones_keep_lichen }
 import ./tools { Tool }
 
 pub type Field {
@@ -26,6 +26,7 @@ pub fn Field.new(seed: Int) -> Field {
 
 pub fn Field.step(edit self, setting: Setting) {
   claim still_stones_keep_lichen(old @stones, @stones)
+  claim only_moved_stones_are_rubbed_bare(old @stones, @stones, Int(old @tick > 48))
   claim every cell in 0..cell_count {
     heaves_only_if_damp_and_freezing((old @plots)[cell], @plots[cell], temperature(old @tick))
       and rises_only_by_its_own_ice((old @plots)[cell], @plots[cell])
@@ -41,8 +42,8 @@ pub fn Field.step(edit self, setting: Setting) {
 
   air = temperature(@tick)
   next = ground.step(@plots, @stones.is_stony, air, setting)
-  @stones.move_all(sorting.goals(@stones, @plots, next, setting, edit @rng))
   if air > 0 { @stones.grow_lichen() }
+  @stones.move_all(sorting.goals(@stones, @plots, next, setting, edit @rng))
   @plots = next
   if @tick == 0 { @snowbank = @rng.below(cell_count) }
   if is_snowbank_melting(@tick) { soak(edit @plots, lattice.center_of(@snowbank)) }
@@ -55,6 +56,7 @@ fn is_snowbank_melting(tick: Tick) -> Bool { 67 <= tick < 70 }
 
 pub fn Field.use(edit self, tool: Tool, hand: Vec2) {
   claim still_stones_keep_lichen(old @stones, @stones)
+  claim only_moved_stones_are_rubbed_bare(old @stones, @stones, 0)
   claim every cell in 0..cell_count {
     @plots[cell] == Plot { ..(old @plots)[cell], water: @plots[cell].water }
   }
@@ -68,6 +70,8 @@ pub fn Field.use(edit self, tool: Tool, hand: Vec2) {
 
 // Strews the stones again and levels the ground, so that the sorting starts over.
 pub fn Field.jumble(edit self, setting: Setting) {
+  claim still_stones_keep_lichen(old @stones, @stones)
+  claim only_moved_stones_are_rubbed_bare(old @stones, @stones, 0)
   claim @plots.all(plot => plot.heave == 0 and plot.dome == 0)
 
   @stones.jumble(edit @rng)

@@ -67,8 +67,8 @@ test "a stone's lichen counts the warm ticks since it last moved" {
     before = copy field.stones.all
     field.step(Setting {})
     for id, stone in field.stones.all {
-      if stone.cell != before[id].cell { expected[id] = 0 }
       if tick % 96 > 48 { expected[id] += 1 }
+      if stone.cell != before[id].cell { expected[id] = 0 }
     }
   }
 

@@ -39,7 +39,7 @@ pub fn Stones.count_around(self, cell: Cell) -> Int {
 pub fn Stones.move(edit self, id: StoneId, to: Cell) {
   claim @all[id] == (if old @is_stony[to] { old @all[id] } else { Stone { cell: to, lichen: 0 } })
   claim every other in 0..stone_count { other == id or @all[other] == (old @all)[other] }
-  claim still_stones_keep_lichen(old self, self)
+  claim only_moved_stones_are_rubbed_bare(old self, self, 0)
 
   if @is_stony[to] { return }
   @is_stony[@all[id].cell] = false
@@ -54,7 +54,7 @@ pub fn Stones.move_all(edit self, goals: [Cell]) {
     @all[id] == before or @all[id] == Stone { cell: goals[id], lichen: 0 }
   }
 
-  claim still_stones_keep_lichen(old self, self)
+  claim only_moved_stones_are_rubbed_bare(old self, self, 0)
 
   for id in 0..stone_count { @move(id, goals[id]) }
 }
@@ -62,8 +62,22 @@ pub fn Stones.move_all(edit self, goals: [Cell]) {
 // Throws the stones all over the field. A stone can't land on another, so it takes a few throws of
 // each before no trace of the old pattern is left.
 pub fn Stones.jumble(edit self, edit rng: Rng) {
+  claim only_moved_stones_are_rubbed_bare(old self, self, 0)
+
+  before = copy @all
   for _ in 0..6 {
-    for id in 0..stone_count { @move(id, rng.below(cell_count)) }
+    invariant every k in 0..stone_count { @all[k] == before[k] or @all[k].lichen == 0 }
+
+    for id in 0..stone_count {
+      invariant every k in 0..stone_count { @all[k] == before[k] or @all[k].lichen == 0 }
+
+      @move(id, rng.below(cell_count))
+    }
+  }
+
+  // To anyone watching, a stone that ends up where it began hasn't moved.
+  for id, edit stone in @all {
+    if stone.cell == before[id].cell { stone.lichen = before[id].lichen }
   }
 }
 
@@ -73,6 +87,17 @@ pub fn Stones.grow_lichen(edit self) {
   }
 
   for edit stone in @all { stone.lichen = min(stone.lichen + 1, full_lichen) }
+}
+
+// A stone that's in a new cell is bare, and any other has the lichen that it had, plus `growth`.
+pub spec fn only_moved_stones_are_rubbed_bare(before: Stones, after: Stones, growth: Int) -> Bool {
+  every id in 0..stone_count {
+    if after.all[id].cell == before.all[id].cell {
+      after.all[id].lichen == min(before.all[id].lichen + growth, full_lichen)
+    } else {
+      after.all[id].lichen == 0
+    }
+  }
 }
 
 // A stone that has lost any lichen is no longer where it was.

@@ -22,3 +22,21 @@ test "jumbling spreads the stones evenly" {
     expect 2600 < half.count(stony => stony) < 3000
   }
 }
+
+test "a stone that's jumbled back to where it lay keeps its lichen, and the rest land bare" {
+  var stones = Stones(), rng = random.new(1), stays = 0
+  for _ in 0..20 {
+    stones.grow_lichen()
+    before = copy stones.all
+    stones.jumble(edit rng)
+    for id, stone in stones.all {
+      is_back = stone.cell == before[id].cell
+      expect stone.lichen == if is_back { before[id].lichen } else { 0 }
+      stays += Int(is_back)
+    }
+  }
+
+  // In each jumble about four stones are blocked at every throw. In one of five, a stone comes
+  // back.
+  expect 40 < stays < 130
+}
