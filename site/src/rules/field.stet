@@ -2,8 +2,11 @@
 import random { Rng }
 import shading { Vec2 }
 import ./ground { Setting }
-import ./lattice { Cell, cell_count }
-import ./plot { Plot, full, heaves_only_if_damp_and_freezing, rises_only_by_its_own_ice }
+import ./lattice { Cell, are_neighbors, cell_count }
+import ./plot {
+  Plot, damp, full, heaves_only_if_damp_and_freezing, is_heaving_or_thawing,
+  rises_only_by_its_own_ice,
+}
 import ./seasons { Tick, temperature, ticks_in_year }
 import ./sorting
 import ./stones { Stones, only_moved_stones_are_rubbed_bare, still_stones_keep_lichen }
@@ -38,6 +41,27 @@ pub fn Field.step(edit self, setting: Setting) {
       @plots[cell].heave <= (old @plots)[cell].heave
         and @plots[cell].dome <= (old @plots)[cell].dome
     }
+  }
+
+  // A stone moves one cell at most, and only off ground that's heaving or thawing.
+  claim every id, stone in old @stones.all {
+    if @stones.all[id].cell != stone.cell {
+      are_neighbors(stone.cell, @stones.all[id].cell)
+        and is_heaving_or_thawing((old @plots)[stone.cell], @plots[stone.cell])
+    }
+  }
+
+  // Whatever that rule says, nothing stirs in winter on ground that's dry or frozen through, or in
+  // summer on ground that has thawed.
+  claim every id, stone in old @stones.all {
+    spec under = (old @plots)[stone.cell]
+    spec is_at_rest = if 0 < old @tick < 48 {
+      under.water <= damp or under.frost == full
+    } else {
+      under.frost == 0
+    }
+
+    if is_at_rest { @stones.all[id].cell == stone.cell }
   }
 
   air = temperature(@tick)

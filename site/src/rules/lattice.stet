@@ -24,8 +24,14 @@ pub table Direction | stride: Int | x: Int | y: Int {
 }
 
 pub fn neighbor(cell: Cell, direction: Direction) -> Cell {
+  claim result == (cell + direction.stride).floor_mod(cell_count)
+
   next = cell + direction.stride
   if next < 0 { next + cell_count } else if next >= cell_count { next - cell_count } else { next }
+}
+
+pub spec fn are_neighbors(a: Cell, b: Cell) -> Bool {
+  any direction: Direction { b == neighbor(a, direction) }
 }
 
 pub fn center_of(cell: Cell) -> Vec2 {

@@ -2,8 +2,8 @@
 // and in the thaw they slump back toward its soft edge. Between the two, they pack into a ring.
 import random { Rng }
 import ./ground { Setting }
-import ./lattice { Cell, Direction, neighbor }
-import ./plot { Plot }
+import ./lattice { Cell, Direction, are_neighbors, cell_count, neighbor }
+import ./plot { Plot, is_heaving_or_thawing }
 import ./stones { Stones }
 
 // A stone moves if the pushes on it come to more than the friction. They're all measured as a
@@ -23,6 +23,15 @@ pub fn goals(
   setting: Setting,
   edit rng: Rng,
 ) -> List<Cell> {
+  require before.size == cell_count and after.size == cell_count
+  claim result.size == stones.all.size
+  claim every id, stone in stones.all {
+    if result[id] != stone.cell {
+      are_neighbors(stone.cell, result[id])
+        and is_heaving_or_thawing(before[stone.cell], after[stone.cell])
+    }
+  }
+
   stones.all.map(stone => {
     direction = Direction.all[rng.below(6)]
     (from, to) = (stone.cell, neighbor(stone.cell, direction))
