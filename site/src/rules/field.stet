@@ -1,11 +1,11 @@
 // The stones and the ground together, going through the years.
 import random { Rng }
 import shading { Vec2 }
-import ./ground { Setting }
+import ./ground { Setting, stones_freeze_deepest }
 import ./lattice { Cell, are_neighbors, cell_count }
 import ./plot {
-  Plot, damp, full, heaves_only_if_damp_and_freezing, is_heaving_or_thawing,
-  rises_only_by_its_own_ice,
+  Plot, damp, full, freezes_and_heaves_when_it_should, heaves_only_if_damp_and_freezing,
+  is_heaving_or_thawing, rises_only_by_its_own_ice,
 }
 import ./seasons { Tick, temperature, ticks_in_year }
 import ./sorting
@@ -33,6 +33,14 @@ pub fn Field.step(edit self, setting: Setting) {
   claim every cell in 0..cell_count {
     heaves_only_if_damp_and_freezing((old @plots)[cell], @plots[cell], temperature(old @tick))
       and rises_only_by_its_own_ice((old @plots)[cell], @plots[cell])
+  }
+
+  claim every cell in 0..cell_count {
+    freezes_and_heaves_when_it_should((old @plots)[cell], @plots[cell], temperature(old @tick))
+  }
+
+  claim if 0 < old @tick < 48 {
+    stones_freeze_deepest(old @plots, @plots, old @stones.is_stony)
   }
 
   // Whatever the rule for heaving says, nothing swells in the warm half of the year.

@@ -83,3 +83,15 @@ test "a field that's left alone for a lifetime keeps its rings, and is still on 
   expect stones.all.count(stone => stone.lichen == 800) > 1000
   expect stones.all.count(stone => stone.lichen < 200) > 850
 }
+
+// The claim only compares cells that start level, so this shows that a running field has some.
+test "each autumn's first frost goes deeper in every stone than in any soil" {
+  set_time_limit(2m)
+  var field = aged(each(0, 2), Setting {})
+  field.step(Setting {})
+  was_stony = copy field.stones.is_stony
+  field.step(Setting {})
+  for cell, plot in field.plots {
+    expect plot.frost == if was_stony[cell] { 121 } else { 22 }
+  }
+}

@@ -1,12 +1,15 @@
 // How plots act on their neighbors. Ice sucks water toward itself, so ground that has heaved gets
 // damper and heaves more, while the ground around it dries. That breaks an even field into domes.
-import ./lattice { cell_count }
+import ./lattice { Cell, cell_count, neighbor }
 import ./plot {
-  Level, Plot, damp, full, heaves_only_if_damp_and_freezing, rises_only_by_its_own_ice,
+  Level, Plot, damp, full, freezes_and_heaves_when_it_should, heaves_only_if_damp_and_freezing,
+  rises_only_by_its_own_ice,
 }
 import ./seasons { Temperature }
 import ./seepage { Sponges }
 import ./slope { Slope }
+
+part proofs/ground
 
 pub type Rain = Int where 0 <= it <= 100
 
@@ -37,18 +40,37 @@ pub fn step(plots: [Plot], is_stony: [Bool], air: Temperature, setting: Setting)
       and rises_only_by_its_own_ice(plots[cell], result[cell])
   }
 
-  chills = seepage.evening_out(plots.map(plot => F32(plot.frost)), _ => 1.0 / 6)
+  claim every cell in 0..cell_count {
+    freezes_and_heaves_when_it_should(plots[cell], result[cell], air)
+  }
+
+  claim if air < 0 { stones_freeze_deepest(plots, result, is_stony) }
+
+  around = mean_frosts(plots)
   strains = plots.map(plot => F32(plot.strain))
   lifts = lifts_by_neighbors(strains, setting.slope)
   inflows = water_inflows(plots, strains, setting)
   List.filled_by(cell_count, cell => {
     var next = plots[cell]
-    next.freeze_or_thaw(air, is_stony[cell], plus(next.frost, chills[cell]))
+    next.freeze_or_thaw(air, is_stony[cell], around[cell])
     next.water = plus(next.water, inflows[cell])
     next.strain = plus(next.strain, lifts[cell] + F32(next.heave - next.strain) / strain_ticks)
     next.follow_strain(plots[cell].heave)
     next
   })
+}
+
+const sixth: F32 = 1.0 / 6
+
+// For each cell, the mean of its neighbors' frost, to the nearest level or so.
+fn mean_frosts(plots: [Plot]) -> List<Level> {
+  require plots.size == cell_count
+  claim result.size == cell_count
+  claim every cell in 0..cell_count { -4 <= 6 * result[cell] - frost_around(plots, cell) <= 4 }
+
+  chills = seepage.evening_out(plots.map(plot => F32(plot.frost)), _ => sixth)
+  proof sixths_make_the_means(plots, chills)
+  List.filled_by(cell_count, cell => plus(plots[cell].frost, chills[cell]))
 }
 
 fn plus(level: Level, change: F32) -> Level { (F32(level) + change + 0.5).to_int_clamped(0, full) }
@@ -74,4 +96,33 @@ fn water_inflows(plots: [Plot], strains: [F32], setting: Setting) -> List<F32> {
     cell_count,
     cell => soaked[cell] + sucked[cell] + (usual - water[cell]) / water_ticks,
   )
+}
+
+// A stony cell ends up frozen deeper than any cell of soil that had no head start on it, either in
+// itself or in its neighbors.
+pub spec fn stones_freeze_deepest(before: [Plot], after: [Plot], is_stony: [Bool]) -> Bool {
+  require before.size == after.size == is_stony.size == cell_count
+
+  every stone in 0..cell_count {
+    every soil in 0..cell_count {
+      if is_stony[stone]
+          and not is_stony[soil]
+          and before[soil].frost <= before[stone].frost
+          and frost_around(before, soil) <= frost_around(before, stone) {
+        after[stone].frost > after[soil].frost or after[stone].frost == full
+      }
+    }
+  }
+}
+
+// The frost of a cell's six neighbors, added up.
+pub spec fn frost_around(plots: [Plot], cell: Cell) -> Int {
+  require plots.size == cell_count
+
+  plots[neighbor(cell, :east)].frost
+    + plots[neighbor(cell, :south_east)].frost
+    + plots[neighbor(cell, :south_west)].frost
+    + plots[neighbor(cell, :west)].frost
+    + plots[neighbor(cell, :north_west)].frost
+    + plots[neighbor(cell, :north_east)].frost
 }

@@ -1,21 +1,45 @@
 // What passes between neighbors, worked out for the whole field at once. This is most of a tick's
 // work, so it's written as plain loops over F32s, which the compiler vectorizes.
-import ./lattice { Direction, cell_count }
+import ./lattice { Cell, Direction, cell_count, neighbor }
 
 // For each cell, what it gains as its level evens out with its neighbors'. `share` is how much of
 // the difference passes in each direction.
 pub fn evening_out(levels: [F32], share: fn(Direction) -> F32) -> List<F32> {
+  require levels.size == cell_count
+  claim result.size == cell_count
+  claim every cell in 0..cell_count {
+    identical(result[cell], gain_from(levels, cell, Direction.all.map(share), 6))
+  }
+
   padded = Padded(levels)
   var gains = List.filled(cell_count, F32(0))
-  for direction in Direction.all {
+  for done, direction in Direction.all {
+    invariant gains.size == cell_count
+    invariant every cell in 0..cell_count {
+      identical(gains[cell], gain_from(levels, cell, Direction.all.map(share), done))
+    }
+
     add_differences(edit gains, levels, padded.toward(direction), share(direction))
   }
 
   gains
 }
 
+// What one cell gains from its first `count` neighbors.
+pub spec fn gain_from(levels: [F32], cell: Cell, shares: [F32], count: Int) -> F32 {
+  require levels.size == cell_count and 0 <= count <= shares.size == 6
+  decreases count
+
+  if count == 0 { return 0 }
+  there = neighbor(cell, Direction.all[count - 1])
+  gain_from(levels, cell, shares, count - 1) + (levels[there] - levels[cell]) * shares[count - 1]
+}
+
 simd fn add_differences(edit gains: [F32], here: [F32], there: [F32], share: F32) {
   require gains.size == here.size == there.size
+  claim every cell in 0..gains.size {
+    identical(gains[cell], (old gains)[cell] + (there[cell] - here[cell]) * share)
+  }
 
   for cell in 0..gains.size { gains[cell] += (there[cell] - here[cell]) * share }
 }
