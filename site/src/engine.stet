@@ -3,6 +3,7 @@
 import shading { Vec2 }
 import ./rules/field { Field }
 import ./rules/ground { Setting }
+import ./rules/laws
 import ./rules/plot { full }
 import ./rules/seasons { ticks_in_year }
 import ./rules/stones { Stone }
@@ -21,20 +22,43 @@ pub fn first_field() -> Field {
 
 export fn Engine.new() -> Engine { Engine { field: first_field() } }
 
-export fn Engine.step(edit self, setting: Setting) { @field.step(setting) }
+export fn Engine.step(edit self, setting: Setting) {
+  claim laws.is_lawful_tick(old @field, @field)
+
+  @field.step(setting)
+}
 
 export fn Engine.use(edit self, tool: Tool, hand: Vec2, times: Int) {
+  claim laws.only_water_changes(old @field, @field)
+
+  // One use may move a stone and another bring it back, and then it's bare where it began.
+  claim every id, stone in @field.stones.all {
+    stone == (old @field).stones.all[id] or stone.lichen == 0
+  }
+
   for _ in 0..times { @field.use(tool, hand) }
 }
 
-export fn Engine.jumble(edit self, setting: Setting) { @field.jumble(setting) }
+export fn Engine.jumble(edit self, setting: Setting) {
+  claim laws.is_lawful_jumble(old @field, @field)
 
-export fn Engine.stones(self) -> List<Stone> { @field.stones.all }
+  @field.jumble(setting)
+}
+
+export fn Engine.stones(self) -> List<Stone> {
+  claim result == @field.stones.all
+
+  @field.stones.all
+}
 
 // Each cell's levels, from 0 to 1. Lists of numbers are much quicker to hand over than records.
 pub data Survey { frost: List<F32>, water: List<F32>, dome: List<F32>, stoniness: List<F32> }
 
 export fn Engine.survey(self) -> Survey {
+  // The height that's drawn is the one that the laws are about.
+  claim result.dome.size == @field.plots.size
+  claim every cell, plot in @field.plots { result.dome[cell] == F32(plot.dome) / full }
+
   Survey {
     frost: @field.plots.map(plot => F32(plot.frost) / full),
     water: @field.plots.map(plot => F32(plot.water) / full),
