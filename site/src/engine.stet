@@ -23,12 +23,14 @@ pub fn first_field() -> Field {
 export fn Engine.new() -> Engine { Engine { field: first_field() } }
 
 export fn Engine.step(edit self, setting: Setting) {
+  claim never panics
   claim laws.is_lawful_tick(old @field, @field)
 
   @field.step(setting)
 }
 
 export fn Engine.use(edit self, tool: Tool, hand: Vec2, times: Int) {
+  claim never panics
   claim laws.only_water_changes(old @field, @field)
 
   // One use may move a stone and another bring it back, and then it's bare where it began.
@@ -40,6 +42,7 @@ export fn Engine.use(edit self, tool: Tool, hand: Vec2, times: Int) {
 }
 
 export fn Engine.jumble(edit self, setting: Setting) {
+  claim never panics
   claim laws.is_lawful_jumble(old @field, @field)
 
   @field.jumble(setting)
