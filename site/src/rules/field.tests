@@ -1,4 +1,5 @@
-import ./lattice { Direction, neighbor }
+import ./lattice { Direction }
+import ./patterns { walled_in }
 import ./slope { Slope }
 
 fn aged(years: Int, setting: Setting) -> Field {
@@ -9,20 +10,7 @@ fn aged(years: Int, setting: Setting) -> Field {
 
 // The sizes of the patches of soil that stones wall off from each other, apart from small gaps.
 fn patches(stones: Stones) -> List<Int> {
-  var is_done = copy stones.is_stony, sizes = List<Int>()
-  for start in 0..cell_count {
-    var waiting: List<Int> = [start], size = 0
-    while waiting.pop() is some(cell) {
-      if is_done[cell] { continue }
-      is_done[cell] = true
-      size += 1
-      for direction in Direction.all { waiting.push(neighbor(cell, direction)) }
-    }
-
-    if size >= 40 { sizes.push(size) }
-  }
-
-  sizes.sorted()
+  walled_in(stones.is_stony).map(patch => patch.size).sorted()
 }
 
 // How many stones have another stone this many cells away.

@@ -1,0 +1,131 @@
+// The patterns, from several seeds, on any slope and in any rain. Each limit here was met from 24
+// seeds of 24, so a change that only reshuffles the stones should still pass.
+import shading { Vec2, vec2 }
+import ./field { Field }
+import ./ground { Setting }
+import ./lattice { Cell, Direction, cell_at, cell_count, center_of, neighbor, way }
+import ./seasons { ticks_in_year }
+import ./slope { Slope }
+
+fn age(edit field: Field, setting: Setting) {
+  for _ in 0..12 * ticks_in_year { field.step(setting) }
+}
+
+fn sorted_field(seed: Int, setting: Setting) -> Field {
+  var field = Field(seed)
+  age(edit field, setting)
+  field
+}
+
+// The patches of cells that walls keep apart, leaving out small gaps.
+pub fn walled_in(is_wall: [Bool]) -> List<List<Cell>> {
+  var is_done: List<Bool> = is_wall, found = List<List<Cell>>()
+  for start in 0..cell_count {
+    var waiting: List<Cell> = [start], patch = List<Cell>()
+    while waiting.pop() is some(cell) {
+      if is_done[cell] { continue }
+      is_done[cell] = true
+      patch.push(cell)
+      for direction in Direction.all { waiting.push(neighbor(cell, direction)) }
+    }
+
+    if patch.size >= 40 { found.push(patch) }
+  }
+
+  found
+}
+
+// The insides of the rings that are quite closed.
+fn rings(field: Field) -> List<List<Cell>> {
+  walled_in(field.stones.is_stony).filter(patch => 80 < patch.size < 400)
+}
+
+// The patches that have no stone in or beside them, so a narrow gap in a wall doesn't join two.
+fn clearings(field: Field) -> List<List<Cell>> {
+  walled_in(
+    List.filled_by(
+      cell_count,
+      cell => field.stones.is_stony[cell] or field.stones.count_around(cell) > 0,
+    )
+  )
+}
+
+// How many cells are in clearings that have no dome. That's the ground between rings.
+fn open_ground(field: Field) -> Int {
+  clearings(field)
+    .filter(patch => patch.all(cell => field.plots[cell].dome < 1000))
+    .sum(patch => patch.size)
+}
+
+fn downhill(slope: Slope) -> Vec2 { vec2(F32(slope.x), F32(slope.y)).normalize_or_zero() }
+
+fn across(heading: Vec2) -> Vec2 { vec2(-heading.y, heading.x) }
+
+fn spread(patch: [Cell], heading: Vec2) -> F32 {
+  distances = patch.map(cell => way(center_of(patch[0]), center_of(cell)).dot(heading))
+  mean = distances.sum() / F32(distances.size)
+  distances.sum(distance => (distance - mean).powi(2))
+}
+
+// How many times longer the rings are along a heading than across it.
+fn stretch(field: Field, heading: Vec2) -> F32 {
+  found = rings(field)
+  (
+    found.sum(ring => spread(ring, heading)) / found.sum(ring => spread(ring, across(heading)))
+  ).sqrt()
+}
+
+// How many stones have another stone this far away.
+fn pairs(field: Field, offset: Vec2) -> Int {
+  field.stones.all.count(stone => field.stones.is_stony[cell_at(center_of(stone.cell) + offset)])
+}
+
+test "strewn stones have no pattern" {
+  field = Field(each(2..5))
+  expect rings(field).is_empty() and clearings(field).size < 3
+}
+
+test "on the flat, round rings form with open ground between them, even with no rain" {
+  set_time_limit(5m)
+  field = sorted_field(each(2..5), Setting { rain: each(0, 50) })
+  expect rings(field).size >= 13
+  expect 0.85 < stretch(field, vec2(1, 0)) < 1.15
+  expect open_ground(field) > 3500
+}
+
+test "in heavy rain, the stones make a net that has a dome in each mesh" {
+  set_time_limit(5m)
+  field = sorted_field(each(2..5), Setting { rain: 100 })
+  meshes = clearings(field)
+  expect meshes.size >= 17 and meshes.all(mesh => mesh.size < 1600)
+  expect meshes.sum(mesh => mesh.size) > 8000
+  expect open_ground(field) < 300
+}
+
+test "on a gentle slope, rings still close, and stretch downhill whichever way that is" {
+  set_time_limit(5m)
+  (seed, x, y, rain) = each((2, 50, 0, 50), (3, 0, 50, 50), (4, -35, 35, 50), (5, -48, -13, 0))
+  slope = Slope { x, y }
+  field = sorted_field(seed, Setting { slope, rain })
+  expect rings(field).size >= 8
+  expect 1.15 < stretch(field, downhill(slope)) < 2.2
+}
+
+test "on a steep slope, rings give way to stripes that run downhill, across the honeycomb too" {
+  set_time_limit(5m)
+  (seed, x, y, rain) =
+    each((2, 0, 100, 50), (3, -71, -71, 50), (4, 97, -26, 50), (5, -26, 97, 0), (6, 71, -71, 100))
+  slope = Slope { x, y }
+  field = sorted_field(seed, Setting { slope, rain })
+  expect rings(field).size < 8
+  expect 10 * pairs(field, downhill(slope) * 6) > 18 * pairs(field, across(downhill(slope)) * 6)
+}
+
+test "rings that formed on the flat stretch once the ground is tilted" {
+  set_time_limit(5m)
+  slope = Slope { x: 30, y: 40 }
+  var field = sorted_field(5, Setting {})
+  age(edit field, Setting { slope })
+  expect rings(field).size >= 8
+  expect 1.15 < stretch(field, downhill(slope)) < 2.2
+}
