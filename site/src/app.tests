@@ -33,6 +33,20 @@ test "the first summer shows stones, lichen, moss, mud and pools where the rules
   expect pool.b > pool.r + 30
 }
 
+fn dome_at(field: Field, place: Vec2) -> Int { field.plots[lattice.cell_at(place)].dome }
+
+test "a dome is lit on the side that faces the sun" {
+  set_time_limit(5m)
+  (field, tab) = (first_field(), open_field())
+  look(tab)
+  (mud, sunward) = (soil_where(field, plot => 1500 < plot.water < 3500), vec2(-1, -1))
+  sunny =
+    mud.filter(place => dome_at(field, place - sunward) > dome_at(field, place + sunward) + 500)
+  shady =
+    mud.filter(place => dome_at(field, place + sunward) > dome_at(field, place - sunward) + 500)
+  expect color_of(tab, sunny, most: 80).r > color_of(tab, shady, most: 80).r + 10
+}
+
 test "the moss turns red, hoar creeps out from the stones, and then snow lies" {
   set_time_limit(5m)
   (field, tab) = (field_after(38), open_field())
