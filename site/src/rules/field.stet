@@ -20,6 +20,9 @@ pub type Field {
 
 // Bare stones, strewn at random on even ground.
 pub fn Field.new(seed: Int) -> Field {
+  claim result.plots.all(plot => plot.heave == 0 and plot.dome == 0)
+  claim result.stones.all.all(stone => stone.lichen == 0)
+
   var stones = Stones(), rng = random.new(seed)
   stones.jumble(edit rng)
   Field { stones, plots: List.filled(cell_count, Plot { water: Setting {}.usual_water() }), rng }
