@@ -68,11 +68,7 @@ pub fn Stones.jumble(edit self, edit rng: Rng) {
   for _ in 0..6 {
     invariant every k in 0..stone_count { @all[k] == before[k] or @all[k].lichen == 0 }
 
-    for id in 0..stone_count {
-      invariant every k in 0..stone_count { @all[k] == before[k] or @all[k].lichen == 0 }
-
-      @move(id, rng.below(cell_count))
-    }
+    for id in 0..stone_count { @move(id, rng.below(cell_count)) }
   }
 
   // To anyone watching, a stone that ends up where it began hasn't moved.

@@ -15,9 +15,6 @@ proof fn sixths_make_the_means(plots: [Plot], chills: [F32]) {
   } by {
     spec own = plots[cell].frost
     spec around = lattice.Direction.all.map(direction => plots[neighbor(cell, direction)].frost)
-    prove identical(seepage.gain_from(frosts, cell, shares, 6), sum_of_sixths(own, around)) by {
-      unfold seepage.gain_from(frosts, cell, shares, 6) 7
-    }
 
     sixths_make_the_mean(own, around)
   }
