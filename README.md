@@ -17,25 +17,37 @@ To run it:
 
 ## Its rules
 
-These are proved of the field, which is 18,618 cells whose state is kept in whole numbers:
+These are proved of the field, which is 18,618 cells whose state is kept in whole numbers. They hold for any slope and any rain, and a tick is the one that the page runs, 96 times a year.
 
 - **Stones and soil only trade places.** There are always 5,600 stony cells and 13,018 of soil, and no two stones share a cell, whatever the frost or a hand does.
-- **Ground heaves only where it's damp and freezing.** A cell's ice swells, and its dome rises, only if its water is above the damp level, the air is below zero and its frost is going deeper. The dome is the height that's drawn and that pushes the stones, and it never rises by more than that cell's own ice does. Neither grows in the warm half of the year, or because of a tool.
-- **A stone loses its lichen only when it moves.** After a tick or a use of a tool, a stone that's still in its cell has at least the lichen that it had. A move leaves that stone bare, and changes no other. Jumbling moves each stone several times, so one may land bare where it began.
-- **Frost enters stones fastest.** In the same freezing air, and from the same start, a stony cell freezes deeper in a tick than a cell of soil, until it's frozen through.
+- **Ground heaves only where it's damp and freezing.** A cell's ice swells, and its dome rises, only if its water is above the damp level, the air is below zero and its frost is going deeper. There the ice does swell, unless it's at its limit. Neither grows in the warm half of the year, or because of a tool or a jumble.
+- **A dome comes from heave alone.** The dome is the height that's handed to the picture. It starts level, and never rises in a tick by more than that cell's own ice does.
+- **Frost enters stones fastest.** Air that's below zero deepens the frost in every cell that isn't frozen through, and no other air does. After such a tick, a stony cell is frozen through, or else deeper than any cell of soil that had no head start. A head start is more frost in the cell itself or in its six neighbors together, since frost creeps out from the stones.
+- **Frost moves a stone one cell at most in a tick,** and only if the ice under it is swelling or the ground there is thawing. So no stone stirs in winter on ground that's dry or frozen through, or in summer on ground that has thawed.
+- **A stone loses its lichen only when it moves.** After a tick, one use of a tool or a jumble, a stone that's in a new cell is bare. Any other has the lichen that it had, plus one for a tick above zero, up to a limit. That includes a stone that's jumbled back to where it lay.
+- **No tick, tool or jumble panics.**
+
+The proofs stop at what the engine hands to the picture, one tick or use at a time:
+
+- A frame can hold several ticks or uses. So between frames a stone may go further than one cell, or leave and come back bare.
+- The picture eases toward each new height, place and lichen over a fraction of a second, and blends neighboring cells. It also draws a low bank of gravel under the stones, which isn't heave.
+- Behind the domes is a hidden strain, which is the heave spread over the neighbors. It sucks in water and limits the dome's height. It can grow in summer or under dry ground, but it isn't drawn and pushes no stone.
 
 These are only tested:
 
-- That damp ground does heave in the running field, and that stones do move: off the domes, toward other stones, and back a little in the thaw.
-- That rings form on the flat, nets in heavy rain and stripes on a slope, and that a field still changes after 80 years. Each is tried from one seed.
-- That lichen counts the warm ticks since a stone last moved.
-- What the tools, the wheel, the keys and the camera do.
-- The picture. Tests read its pixels to find stones, lichen, moss, mud, pools, hoar, snow, flowers, flakes, rain, the aurora and the fox. They use a software GPU, and the page hasn't been tried on a real one.
+- That domes do rise in the running field, and that stones do move: off the domes, toward other stones, and back a little in the thaw.
+- How water and strain spread, and that the cells that count as neighbors lie side by side.
+- The patterns, after 12 years. Round rings form on the flat with the rain at 0 or 50, and a net at 100, each from at least three seeds. Rings stretch downhill on a 10° slope, even if they formed on the flat, and give way to stripes at 20°. Each of those slopes is tried from several seeds, facing at least five ways, both along the honeycomb and across it. At 5° the stretch is too slight to tell from chance, and isn't tested.
+- That a field still changes after 80 years, from one seed.
+- Where the tools put stones and water, and what the wheel, the keys and the camera do.
+- The picture. Tests read its pixels to find stones, lichen, domes, moss, mud, pools, hoar, snow, flowers, flakes, rain, the aurora and the fox. They use a software GPU, and the page hasn't been tried on a real one.
+
+The limits in patterns.tests were met from each of 24 seeds. Those on rings and nets in field.tests are stricter, and only a third to two thirds of seeds meet them, since one missing stone opens a wall. If a change fails only those, compare many seeds before and after it.
 
 Moss, flowers, snow and the fox are only for show, and don't affect the rules.
 
 ## The code
 
-It's in site/src. rules/ has the field and no drawing, and field.stet is the place to start. engine.stet runs those rules as Wasm. scene/ draws them, controls/ has what a person touches, and world.stet keeps the field in step with the controls.
+It's in site/src. rules/ has the field and no drawing. There field.stet is the place to start, and laws.stet says what's proved of it. engine.stet runs those rules as Wasm. scene/ draws them, controls/ has what a person touches, and world.stet keeps the field in step with the controls.
 
 The page uses Stet's look, icons, dialog, tooltips, shortcuts and gestures. It leaves out extra/zoomable, which is for a picture that has edges and is panned by dragging. This field has no edges, and a drag works the tool.
