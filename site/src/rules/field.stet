@@ -33,7 +33,9 @@ pub fn Field.step(edit self, setting: Setting) {
 
   air = temperature(@tick)
   next = ground.step(@plots, @stones.is_stony, air, setting)
-  if air > 0 { @stones.grow_lichen() }
+
+  // With an `if` round this call, a tick was nearly a third slower as Wasm.
+  @stones.grow_lichen(growth: Int(air > 0))
   @stones.move_all(sorting.goals(@stones, @plots, next, setting, edit @rng))
   @plots = next
   if @tick == 0 { @snowbank = @rng.below(cell_count) }

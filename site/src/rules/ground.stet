@@ -1,6 +1,5 @@
 // How plots act on their neighbors. Ice sucks water toward itself, so ground that has heaved gets
 // damper and heaves more, while the ground around it dries. That breaks an even field into domes.
-import hint
 import ./lattice { Cell, cell_count, neighbor }
 import ./plot {
   Level, Plot, damp, full, freezes_and_heaves_when_it_should, heaves_only_if_damp_and_freezing,
@@ -47,8 +46,6 @@ pub fn step(plots: [Plot], is_stony: [Bool], air: Temperature, setting: Setting)
 
   claim if air < 0 { stones_freeze_deepest(plots, result, is_stony) }
 
-  // Merged into Field.step, these loops have run nearly a third slower as Wasm.
-  hint.no_inline()
   around = mean_frosts(plots)
   strains = plots.map(plot => F32(plot.strain))
   lifts = lifts_by_neighbors(strains, setting.slope)

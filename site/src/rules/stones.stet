@@ -77,12 +77,12 @@ pub fn Stones.jumble(edit self, edit rng: Rng) {
   }
 }
 
-pub fn Stones.grow_lichen(edit self) {
+pub fn Stones.grow_lichen(edit self, growth: Lichen = 1) {
   claim every id, before in old @all {
-    @all[id].cell == before.cell and @all[id].lichen == min(before.lichen + 1, full_lichen)
+    @all[id].cell == before.cell and @all[id].lichen == min(before.lichen + growth, full_lichen)
   }
 
-  for edit stone in @all { stone.lichen = min(stone.lichen + 1, full_lichen) }
+  for edit stone in @all { stone.lichen = min(stone.lichen + growth, full_lichen) }
 }
 
 // A stone that's in a new cell is bare, and any other has the lichen that it had, plus `growth`.
