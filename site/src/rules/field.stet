@@ -41,6 +41,13 @@ pub fn Field.step(edit self, setting: Setting) {
   if @tick == 0 { @snowbank = @rng.below(cell_count) }
   if is_snowbank_melting(@tick) { soak(edit @plots, lattice.center_of(@snowbank)) }
   @tick = (@tick + 1) % ticks_in_year
+
+  // The later laws follow from the earlier ones, so the proof is quicker in this order.
+  prove laws.ground_heaves_just_where_it_should(old self, self)
+  prove laws.nothing_rises_in_summer(old self, self)
+  prove laws.frost_enters_stones_fastest(old self, self)
+  prove laws.stones_only_creep(old self, self)
+  prove laws.ground_at_rest_holds_its_stones(old self, self)
 }
 
 // Each winter leaves a bank of snow somewhere, and its meltwater upsets the rings there. Without

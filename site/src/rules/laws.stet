@@ -34,7 +34,7 @@ pub spec fn is_lawful_jumble(before: Field, after: Field) -> Bool {
     and only_moved_stones_are_rubbed_bare(before.stones, after.stones, 0)
 }
 
-spec fn ground_heaves_just_where_it_should(before: Field, after: Field) -> Bool {
+pub spec fn ground_heaves_just_where_it_should(before: Field, after: Field) -> Bool {
   air = temperature(before.tick)
   every cell in 0..cell_count {
     heaves_only_if_damp_and_freezing(before.plots[cell], after.plots[cell], air)
@@ -44,7 +44,7 @@ spec fn ground_heaves_just_where_it_should(before: Field, after: Field) -> Bool 
 }
 
 // This has to hold whatever the rule for heaving says.
-spec fn nothing_rises_in_summer(before: Field, after: Field) -> Bool {
+pub spec fn nothing_rises_in_summer(before: Field, after: Field) -> Bool {
   if before.tick >= 48 {
     every cell in 0..cell_count {
       after.plots[cell].heave <= before.plots[cell].heave
@@ -53,14 +53,14 @@ spec fn nothing_rises_in_summer(before: Field, after: Field) -> Bool {
   }
 }
 
-spec fn frost_enters_stones_fastest(before: Field, after: Field) -> Bool {
+pub spec fn frost_enters_stones_fastest(before: Field, after: Field) -> Bool {
   if 0 < before.tick < 48 {
     stones_freeze_deepest(before.plots, after.plots, before.stones.is_stony)
   }
 }
 
 // A stone moves one cell at most, and only off ground that's heaving or thawing.
-spec fn stones_only_creep(before: Field, after: Field) -> Bool {
+pub spec fn stones_only_creep(before: Field, after: Field) -> Bool {
   every id, stone in before.stones.all {
     if after.stones.all[id].cell != stone.cell {
       are_neighbors(stone.cell, after.stones.all[id].cell)
@@ -71,7 +71,7 @@ spec fn stones_only_creep(before: Field, after: Field) -> Bool {
 
 // Whatever the rule for moving says, nothing stirs in winter on ground that's dry or frozen
 // through, or in summer on ground that has thawed.
-spec fn ground_at_rest_holds_its_stones(before: Field, after: Field) -> Bool {
+pub spec fn ground_at_rest_holds_its_stones(before: Field, after: Field) -> Bool {
   every id, stone in before.stones.all {
     under = before.plots[stone.cell]
     is_at_rest = if 0 < before.tick < 48 {

@@ -67,10 +67,11 @@ pub spec fn heaves_only_if_damp_and_freezing(before: Plot, after: Plot, air: Tem
 }
 
 // Frost goes deeper just when the air is below zero, and then damp ground does heave, until each
-// has gone as far as it can.
+// has gone as far as it can. Nothing thaws in such air.
 pub spec fn freezes_and_heaves_when_it_should(before: Plot, after: Plot, air: Temperature) -> Bool {
   spec is_freezing = air < 0 and before.frost < full
   (after.frost > before.frost) == is_freezing
+    and (air >= 0 or after.frost >= before.frost)
     and if is_freezing and before.water > damp { after.heave > before.heave or after.heave == full }
 }
 
