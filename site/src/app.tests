@@ -303,6 +303,14 @@ test "the keys work the controls, but the rain slider keeps its own arrows" {
   expect date_on(tab) == ["Summer", "Year 18"]
 }
 
+test "the arrows level the ground again after the ball has run along the rim" {
+  tab = open_tab("/")
+  for key in "right right right right down down".words() { tab.press(key) }
+  expect tab.texts(css(".dish")) == ["20° slope"]
+  for key in "left left left left up up".words() { tab.press(key) }
+  expect tab.texts(css(".dish")) == ["Flat"]
+}
+
 test "a dialog explains the toy" {
   tab = open_tab("/")
   tab.click("How it works")
