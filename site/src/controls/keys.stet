@@ -14,10 +14,10 @@ pub const commands: List<Command<Action>> = [
   Command { id: Action.jumble, label: "Jumble the field", keys: "j" },
   Command { id: Action.spin, label: "Spin the wheel", keys: "s" },
   Command { id: Action.pause, label: "Pause or play", keys: "p" },
-  Command { id: Action.tilt(-25, 0), label: "Tilt left", keys: "left" },
-  Command { id: Action.tilt(25, 0), label: "Tilt right", keys: "right" },
-  Command { id: Action.tilt(0, -25), label: "Tilt away", keys: "up" },
-  Command { id: Action.tilt(0, 25), label: "Tilt toward you", keys: "down" },
+  Command { id: Action.tilt(-1, 0), label: "Tilt left", keys: "left" },
+  Command { id: Action.tilt(1, 0), label: "Tilt right", keys: "right" },
+  Command { id: Action.tilt(0, -1), label: "Tilt away", keys: "up" },
+  Command { id: Action.tilt(0, 1), label: "Tilt toward you", keys: "down" },
 ]
 
 var listener = Listener()
@@ -29,6 +29,6 @@ pub fn press(event: KeyEvent) {
     :jumble => hand.jumble()
     :pause => calendar.set_pace(if calendar.wheel.pace == :still { :gentle } else { :still })
     :spin => calendar.spin()
-    :tilt(x, y) => land.tilt_by(x, y)
+    :tilt(x, y) => land.nudge(x, y)
   }
 }

@@ -25,8 +25,13 @@ expect slope_toward(5.0, -5.0) == Slope {}
 expect slope_toward(30.0, -40.0) == Slope { x: 30, y: -40 }
 expect slope_toward(-300.0, 400.0) == Slope { x: -60, y: 80 }
 
-pub fn tilt_by(x: Int, y: Int) {
-  @setting.slope = slope_toward(F64(@setting.slope.x + x), F64(@setting.slope.y + y))
+// One press of an arrow. x and y are each -1, 0 or 1.
+pub fn nudge(x: Int, y: Int) { @setting.slope = nudged(@setting.slope, x, y) }
+
+const step = 25
+
+fn nudged(slope: Slope, x: Int, y: Int) -> Slope {
+  slope_toward(F64(slope.x + x * step), F64(slope.y + y * step))
 }
 
 fn describe(slope: Slope) -> Text {
