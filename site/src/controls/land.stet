@@ -31,7 +31,13 @@ pub fn nudge(x: Int, y: Int) { @setting.slope = nudged(@setting.slope, x, y) }
 const step = 25
 
 fn nudged(slope: Slope, x: Int, y: Int) -> Slope {
-  slope_toward(F64(slope.x + x * step), F64(slope.y + y * step))
+  slope_toward(F64(stepped(slope.x, x)), F64(stepped(slope.y, y)))
+}
+
+// A step stops at level. Otherwise a ball that's between steps could only jump over it.
+fn stepped(grade: Int, way: Int) -> Int {
+  next = grade + way * step
+  if grade * next < 0 { 0 } else { next }
 }
 
 fn describe(slope: Slope) -> Text {
