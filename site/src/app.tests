@@ -311,6 +311,14 @@ test "the arrows level the ground again after the ball has run along the rim" {
   expect tab.texts(css(".dish")) == ["Flat"]
 }
 
+test "a long press of P pauses" {
+  tab = open_tab("/")
+  tab.key_down("p")
+  tab.key_repeat("p")
+  tab.key_up("p")
+  expect tab.attribute("Pause", "aria-pressed") == "true"
+}
+
 test "a dialog explains the toy" {
   tab = open_tab("/")
   tab.click("How it works")
