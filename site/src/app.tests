@@ -1,5 +1,6 @@
 import shading { Vec2, vec2 }
 import test_tabs { BrowserTab, TestColor, css, open_tab, wait }
+import ./controls/keys
 import ./engine { first_field }
 import ./looking {
   color_of, colors_at, field_after, look, open_field, pixel_of, soil_where, stones_where,
@@ -317,6 +318,20 @@ test "a long press of P pauses" {
   tab.key_repeat("p")
   tab.key_up("p")
   expect tab.attribute("Pause", "aria-pressed") == "true"
+}
+
+test "holding a key does what one press does, unless it moves something a step at a time" {
+  for command in keys.commands.filter(command => command.id is not :tilt(_, _)) {
+    tab = open_tab("/")
+    tab.key_down(command.keys)
+    pressed = tab.screen()
+    for _ in 0..2 {
+      tab.key_repeat(command.keys)
+      expect tab.screen() == pressed
+    }
+
+    tab.close()
+  }
 }
 
 test "a dialog explains the toy" {
