@@ -27,6 +27,7 @@ pub fn press(event: KeyEvent) {
   match action {
     :choose(tool) => hand.choose(tool)
     :jumble => hand.jumble()
+    :pause if event.repeat => return
     :pause => calendar.set_pace(if calendar.wheel.pace == :still { :gentle } else { :still })
     :spin => calendar.spin()
     :tilt(x, y) => land.nudge(x, y)
