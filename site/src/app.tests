@@ -95,6 +95,29 @@ test "the buttons pause and hurry the years, and dragging the wheel brings the w
   expect moss.g > moss.b + 30
 }
 
+test "a twist of two fingers against the ratchet doesn't turn the wheel" {
+  set_time_limit(5m)
+  (tab, wheel) = (open_field(), css(".wheel"))
+  tab.click("Pause")
+  tab.finger_down(wheel, 52.0, 10.0)
+  tab.finger_down(wheel, 52.0, 94.0, finger: 2)
+  for twist in [8.0, 16.0, 24.0] {
+    tab.finger_move(wheel, 52.0 - twist, 10.0)
+    wait(500ms)
+    tab.finger_move(wheel, 52.0 + twist, 94.0, finger: 2)
+    wait(500ms)
+  }
+
+  expect date_on(tab) == ["Summer", "Year 15"]
+}
+
+test "the right button doesn't take hold of the ball" {
+  tab = open_tab("/")
+  tab.point_at(css(".dish"), 140.0, 76.0)
+  tab.right_click(css(".dish"))
+  expect tab.texts(css(".dish")) == ["Flat"]
+}
+
 test "the field is drawn again after the GPU is lost, with its years kept" {
   set_time_limit(5m)
   tab = open_field()
