@@ -111,6 +111,27 @@ test "a twist of two fingers against the ratchet doesn't turn the wheel" {
   expect date_on(tab) == ["Summer", "Year 15"]
 }
 
+test "each dial follows the finger that touched it last, whatever an earlier one does" {
+  set_time_limit(5m)
+  (tab, earlier_lifts) = (open_field(), each(false, true))
+  tab.click("Pause")
+  for dial in [css(".wheel"), css(".dish")] {
+    tab.finger_down(dial, 30.0, 30.0)
+    tab.finger_down(dial, 52.0, 10.0, finger: 2)
+    if earlier_lifts { tab.finger_up() }
+    for (x, y) in [(94.0, 52.0), (38.0, 66.0)] {
+      tab.finger_move(dial, x, y, finger: 2)
+      if not earlier_lifts { tab.finger_move(dial, 104 - x, 104 - y * 1.5) }
+      wait(2s)
+    }
+
+    tab.finger_up(finger: 2)
+    if not earlier_lifts { tab.finger_up() }
+  }
+
+  expect (date_on(tab), tab.texts(css(".dish"))) == (["Winter", "Year 16"], ["10° slope"])
+}
+
 test "the right button doesn't take hold of the ball" {
   tab = open_tab("/")
   tab.point_at(css(".dish"), 140.0, 76.0)
