@@ -2,6 +2,7 @@
 import icons { Icon }
 import ../engine { first_tick }
 import ../rules/seasons { ticks_in_year }
+import ./grip { Grip }
 import ./wheel { Pace, Wheel }
 
 pub var wheel = Wheel(F64(first_tick) / ticks_in_year)
@@ -12,15 +13,21 @@ pub fn spin() { @wheel.spin() }
 
 pub fn set_pace(pace: Pace) { @wheel.set_pace(pace) }
 
+fn grab(event: PointerEvent) { @wheel.grab(event.x - event.width / 2, event.y - event.height / 2) }
+
+fn drag(event: PointerEvent) { @wheel.drag(event.x - event.width / 2, event.y - event.height / 2) }
+
 pub view Calendar() {
+  var grip = Grip()
+
   <section class="calendar" aria-label="Seasons">
     <div
       class="wheel dial"
       data-tip="Spin clockwise to turn the seasons"
-      on.pointerdown={@wheel.grab(event.x - event.width / 2, event.y - event.height / 2)}
-      on.pointermove={@wheel.drag(event.x - event.width / 2, event.y - event.height / 2)}
-      on.pointerup={@wheel.let_go()}
-      on.pointercancel={@wheel.let_go()}
+      on.pointerdown={if @grip.press(event) { grab(event) }}
+      on.pointermove={if @grip.is_held_by(event) { drag(event) }}
+      on.pointerup={if @grip.lift(event) { @wheel.let_go() }}
+      on.pointercancel={if @grip.lift(event) { @wheel.let_go() }}
     >
       <div class="rim" style.rotate="{@wheel.phase()}turn">
         <Icon name={icons.leaf}/>

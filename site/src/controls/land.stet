@@ -3,6 +3,7 @@ import icons { Icon }
 import shading { vec2 }
 import ../rules/ground { Setting }
 import ../rules/slope { Slope, steepest }
+import ./grip { Grip }
 
 pub var setting = Setting {}
 pub live tilt = vec2(F32(@setting.slope.x), F32(@setting.slope.y)) / steepest
@@ -52,19 +53,16 @@ fn follow(event: PointerEvent) {
 }
 
 pub view Land() {
-  var is_held = false
+  var grip = Grip()
 
   <section class="land" aria-label="Land">
     <div
       class="dish dial"
       data-tip="Drag the ball downhill to tilt the ground"
-      on.pointerdown={
-        @is_held = true
-        follow(event)
-      }
-      on.pointermove={if @is_held { follow(event) }}
-      on.pointerup={@is_held = false}
-      on.pointercancel={@is_held = false}
+      on.pointerdown={if @grip.press(event) { follow(event) }}
+      on.pointermove={if @grip.is_held_by(event) { follow(event) }}
+      on.pointerup={@grip.lift(event)}
+      on.pointercancel={@grip.lift(event)}
     >
       <small class.above={@setting.slope.y > 0}>{describe(@setting.slope)}</small>
       <span

@@ -1,0 +1,23 @@
+// Which pointer has hold of a dial. It's the last to have pressed there, so that a dial can be
+// passed from one finger to the next, and any other is ignored.
+
+pub type Grip { holder: Int? = none }
+
+pub fn Grip.new() -> Grip { Grip {} }
+
+// Returns whether the press takes hold. One that opens the browser's menu doesn't, since the page
+// may never hear it end. On a Mac, a press with Ctrl is one of those.
+pub fn Grip.press(edit self, event: PointerEvent) -> Bool {
+  if event.button != 0 or event.ctrl { return false }
+  @holder = event.id
+  true
+}
+
+pub fn Grip.is_held_by(self, event: PointerEvent) -> Bool { @holder == event.id }
+
+// Returns whether that lets go of the dial.
+pub fn Grip.lift(edit self, event: PointerEvent) -> ignorable Bool {
+  if not @is_held_by(event) { return false }
+  @holder = none
+  true
+}
