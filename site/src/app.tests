@@ -415,3 +415,31 @@ test "on a tilted field, water lands under the finger that pours it" {
   // Stones stand out of the water at the other places.
   expect colors_at(tab, under_finger).count(is_blue) >= 3
 }
+
+// The moss with the fewest stones round it, near each of these places.
+fn open_moss_near(centers: [Vec2]) -> List<Vec2> {
+  field = first_field()
+  (moss, stones) = (soil_where(field, plot => plot.water < 600), stones_where(field, _ => true))
+  centers.map(center => best_near(center, moss, place => -count_within(stones, place)))
+}
+
+fn is_pool(tab: BrowserTab, place: Vec2) -> Bool { is_blue(color_of(tab, circle(place, 1.5))) }
+
+// A finger comes down `length` pixels to the left of a place, and slides to it.
+fn stroke(tab: BrowserTab, place: Vec2, length: F64, time: Duration) {
+  (x, y) = (F64(pixel_of(place).x), F64(pixel_of(place).y))
+  tab.finger_down(css("canvas"), x - length, y)
+  tab.finger_move(css("canvas"), x, y)
+  wait(time)
+  tab.finger_up()
+}
+
+test "a quick flick of a finger works the tool" {
+  set_time_limit(5m)
+  (tab, moss) = (open_field(), open_moss_near([vec2(120, 30)])[0])
+  for key in ["p", "3"] { tab.press(key) }
+  stroke(tab, moss, 40.0, 100ms)
+  wait(2s)
+  look(tab)
+  expect is_pool(tab, moss)
+}
