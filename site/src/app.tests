@@ -443,3 +443,21 @@ test "a quick flick of a finger works the tool" {
   look(tab)
   expect is_pool(tab, moss)
 }
+
+test "any touch of one finger works the tool, however long or far it goes" {
+  set_time_limit(5m)
+  places = open_moss_near([vec2(40, 35), vec2(80, 45), vec2(120, 30), vec2(100, 65)])
+  touches = [(0.0, 0ms), (30.0, 0ms), (0.0, 600ms), (30.0, 600ms)]
+  tab = open_field()
+  for key in ["p", "3"] { tab.press(key) }
+  look(tab)
+  expect not places.any(place => is_pool(tab, place))
+
+  for k, (length, time) in touches {
+    stroke(tab, places[k], length, time)
+    wait(1s)
+  }
+
+  look(tab)
+  expect places.map(place => is_pool(tab, place)) == [true, true, true, true]
+}
