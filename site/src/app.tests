@@ -450,6 +450,13 @@ test "any touch of one finger works the tool, however long or far it goes" {
   touches = [(0.0, 0ms), (30.0, 0ms), (0.0, 600ms), (30.0, 600ms)]
   tab = open_field()
   for key in ["p", "3"] { tab.press(key) }
+
+  // A press that began off the field doesn't count.
+  tab.hover(css("h1"))
+  tab.pointer_down()
+  point_at_place(tab, places[0])
+  tab.pointer_up()
+  wait(1s)
   look(tab)
   expect not places.any(place => is_pool(tab, place))
 

@@ -43,6 +43,10 @@ action press_soon() {
   restart if running
 
   await sleep(150ms)
+  press_if_alone()
+}
+
+fn press_if_alone() {
   if @pointers.count() == 1 and not @is_moving_camera { hand.press() }
 }
 
@@ -53,8 +57,9 @@ fn move(event: PointerEvent) {
 }
 
 fn lift(event: PointerEvent) {
-  was_tap = @pointers.lift(event)
-  if was_tap and not @is_moving_camera { hand.press() }
+  // A finger that lifts before its wait is over hasn't worked the tool yet.
+  press_if_alone()
+  @pointers.lift(event)
   let_go()
   if not event.touch { hand.move_to(point_at(event.x, event.y)) }
 }
