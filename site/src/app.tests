@@ -3,7 +3,7 @@ import test_tabs { BrowserTab, TestColor, css, open_tab, wait }
 import ./controls/keys
 import ./engine { first_field }
 import ./looking {
-  color_of, colors_at, field_after, look, open_field, pixel_of, soil_where, stones_where,
+  color_of, colors_at, field_after, look, middle, open_field, pixel_of, soil_where, stones_where,
 }
 import ./rules/field { Field }
 import ./rules/ground { Setting }
@@ -260,7 +260,7 @@ test "jumbling strews bare stones about, and then rings and lichen come back" {
 test "scrolling zooms in on the pointer, and a pinch zooms out without using the tool" {
   set_time_limit(5m)
   (field, tab) = (first_field(), open_field())
-  (stones, middle) = (stones_where(field, _ => true), vec2(80.25, 50.23))
+  stones = stones_where(field, _ => true)
   tab.click("Pause")
   tab.click("Sweep")
   for _ in 0..12 { tab.scroll_by(css("canvas"), 0.0, -1000.0) }
@@ -467,4 +467,21 @@ test "any touch of one finger works the tool, however long or far it goes" {
 
   look(tab)
   expect places.map(place => is_pool(tab, place)) == [true, true, true, true]
+}
+
+test "someone with only a keyboard can use a tool" {
+  set_time_limit(5m)
+  tab = open_field()
+  for key in ["p", "3"] { tab.press(key) }
+  look(tab)
+  expect not is_pool(tab, middle)
+
+  for key in ["2", "u", "u", "3", "u"] {
+    tab.press(key)
+    wait(500ms)
+  }
+
+  wait(1s)
+  look(tab)
+  expect is_pool(tab, middle)
 }

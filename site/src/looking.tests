@@ -11,6 +11,7 @@ import ./rules/stones { Stone }
 import ./scene/flowers
 
 // In this window the view is 88.46 cells high, and the field's middle is in the middle.
+pub const middle = vec2(80.25, 50.23)
 const window_size = vec2(640, 400)
 const pixels_in_cell: F32 = 400 / 88.46
 
@@ -32,7 +33,7 @@ pub fn look(tab: BrowserTab) {
 }
 
 pub fn pixel_of(place: Vec2) -> Vec2 {
-  (place - vec2(80.25, 50.23)) * pixels_in_cell + window_size / 2
+  (place - middle) * pixels_in_cell + window_size / 2
 }
 
 fn is_in_view(place: Vec2) -> Bool {
