@@ -365,7 +365,8 @@ test "a long press of P pauses" {
 }
 
 test "holding a key does what one press does, unless it moves something a step at a time" {
-  for command in keys.commands.filter(command => command.id is not :tilt(_, _)) {
+  for command in keys.commands {
+    if command.id is :tilt(_, _) | :look(_, _) | :zoom(_) { continue }
     tab = open_tab("/")
     tab.key_down(command.keys)
     pressed = tab.screen()
@@ -529,7 +530,7 @@ test "the keys can do whatever the pointer does to the field and the view" {
   // A ring shows where the tool would work.
   expect color_of(tab, circle(middle, 5)).b > 200
 
-  for key in ["+", "+", "+", "+", "-"] { tab.press(key) }
+  for key in ["i", "i", "i", "i", "o"] { tab.press(key) }
   look(tab)
   left_alone = stones.filter(place => aims.all(used => (place - used).length() > 8))
   expect color_of(tab, left_alone.map(place => middle + (place - middle) * 1.953), most: 80).r > 140

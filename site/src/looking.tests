@@ -32,9 +32,7 @@ pub fn look(tab: BrowserTab) {
   tab.set_gpu_drawing(false)
 }
 
-pub fn pixel_of(place: Vec2) -> Vec2 {
-  (place - middle) * pixels_in_cell + window_size / 2
-}
+pub fn pixel_of(place: Vec2) -> Vec2 { (place - middle) * pixels_in_cell + window_size / 2 }
 
 fn is_in_view(place: Vec2) -> Bool {
   (pixel_of(place) / window_size - 0.5).max_abs_component() < 0.45

@@ -13,9 +13,13 @@ pub fn spin() { @wheel.spin() }
 
 pub fn set_pace(pace: Pace) { @wheel.set_pace(pace) }
 
-fn grab(event: PointerEvent) { @wheel.grab(event.x - event.width / 2, event.y - event.height / 2) }
+fn grab(event: PointerEvent) {
+  @wheel.grab(event.x - event.width / 2, event.y - event.height / 2)
+}
 
-fn drag(event: PointerEvent) { @wheel.drag(event.x - event.width / 2, event.y - event.height / 2) }
+fn drag(event: PointerEvent) {
+  @wheel.drag(event.x - event.width / 2, event.y - event.height / 2)
+}
 
 pub view Calendar() {
   var grip = Grip()

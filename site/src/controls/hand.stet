@@ -31,6 +31,16 @@ pub fn press() {
   @pointer = Pointer { ..here, is_pressed: true }
 }
 
+// The keys show where they work by the same ring, unless a pointer is at work there.
+pub fn aim_at(point: Vec2) {
+  if @pointer?.is_pressed != true { move_to(point) }
+}
+
+pub fn tap_at(point: Vec2) {
+  aim_at(point)
+  @tap = point
+}
+
 pub fn leave() { @pointer = none }
 
 pub view Tools() {

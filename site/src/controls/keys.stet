@@ -1,16 +1,26 @@
-// The keyboard's shortcuts, which also stand in for dragging the wheel and the dish.
+// The keyboard's shortcuts, which also stand in for all that the pointer does.
 import widgets/shortcuts { Command, Listener }
 import ../rules/tools { Tool }
 import ./calendar
 import ./hand
 import ./land
+import ./viewport
 
-pub type Action = choose(Tool) | jumble | pause | spin | tilt(x: Int, y: Int)
+pub type Action =
+  | choose(Tool)
+  | use_tool
+  | jumble
+  | pause
+  | spin
+  | tilt(x: Int, y: Int)
+  | look(x: Int, y: Int)
+  | zoom(steps: Int)
 
 pub const commands: List<Command<Action>> = [
   Command { id: Action.choose(:scatter), label: "Choose Scatter", keys: "1" },
   Command { id: Action.choose(:sweep), label: "Choose Sweep", keys: "2" },
   Command { id: Action.choose(:water), label: "Choose Water", keys: "3" },
+  Command { id: Action.use_tool, label: "Use the tool in the middle of the view", keys: "u" },
   Command { id: Action.jumble, label: "Jumble the field", keys: "j" },
   Command { id: Action.spin, label: "Spin the wheel", keys: "s" },
   Command { id: Action.pause, label: "Pause or play", keys: "p" },
@@ -18,6 +28,12 @@ pub const commands: List<Command<Action>> = [
   Command { id: Action.tilt(1, 0), label: "Tilt right", keys: "right" },
   Command { id: Action.tilt(0, -1), label: "Tilt away", keys: "up" },
   Command { id: Action.tilt(0, 1), label: "Tilt toward you", keys: "down" },
+  Command { id: Action.look(-1, 0), label: "Look left", keys: "shift+left" },
+  Command { id: Action.look(1, 0), label: "Look right", keys: "shift+right" },
+  Command { id: Action.look(0, -1), label: "Look up", keys: "shift+up" },
+  Command { id: Action.look(0, 1), label: "Look down", keys: "shift+down" },
+  Command { id: Action.zoom(1), label: "Zoom in", keys: "i" },
+  Command { id: Action.zoom(-1), label: "Zoom out", keys: "o" },
 ]
 
 var listener = Listener()
@@ -26,10 +42,13 @@ pub fn press(event: KeyEvent) {
   action = @listener.press(event, commands) else return
   match action {
     :choose(tool) => hand.choose(tool)
+    :use_tool => hand.tap_at(viewport.middle)
     :jumble => hand.jumble()
     :pause if event.repeat => return
     :pause => calendar.set_pace(if calendar.wheel.pace == :still { :gentle } else { :still })
     :spin => calendar.spin()
     :tilt(x, y) => land.nudge(x, y)
+    :look(x, y) => viewport.look(x, y)
+    :zoom(steps) => viewport.zoom(steps)
   }
 }

@@ -30,6 +30,21 @@ fn follow(motion: Motion) {
   @last_camera.drag(to - point_at(motion.dx, motion.dy), to, F32(motion.scale))
 }
 
+// The keys work here, and move the field under it.
+pub const middle = vec2(0.5, 0.5)
+
+// A key's step is less than any tool's reach, so no place is missed.
+const cells_in_step = 4
+const zoom_step: F32 = 1.25
+
+// x and y are each -1, 0 or 1.
+pub fn look(x: Int, y: Int) {
+  @last_camera.center += vec2(F32(x), F32(y)) * cells_in_step / @last_camera.zoom
+  hand.aim_at(middle)
+}
+
+pub fn zoom(steps: Int) { @last_camera.drag(middle, middle, zoom_step.powi(steps)) }
+
 fn press(event: PointerEvent) {
   @pointers.press(event)
   @is_moving_camera = event.button != 0 or @pointers.count() > 1
