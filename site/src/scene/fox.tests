@@ -14,3 +14,13 @@ test "it runs from a hand, whichever side that comes from" {
   for _ in 0..60 { fox.step(1.0 / 30, hand) }
   expect lattice.way(hand, fox.place).length() > 17
 }
+
+test "after two days on a fast screen, it still both trots and stops" {
+  var fox = Fox { ..Fox(), time: 2 * 24 * 3600 }, speeds = List<F32>()
+  for _ in 0..60 * 144 {
+    fox.step(1.0 / 144, none)
+    speeds.push(fox.speed)
+  }
+
+  expect speeds[144..].any(speed => speed < 2) and speeds[144..].any(speed => speed > 5)
+}
