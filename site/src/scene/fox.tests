@@ -24,3 +24,16 @@ test "after two days on a fast screen, it still both trots and stops" {
 
   expect speeds[144..].any(speed => speed < 2) and speeds[144..].any(speed => speed > 5)
 }
+
+test "however large its counts have grown, it changes its gait, turns and leaves prints" {
+  (count, frames_a_second) = (F32(each(0, 200_000, 30_000_000)), each(30, 240))
+  var fox = Fox { ..Fox(), time: count, paces: count, heading: count }
+  var speeds = Set<Int>(), bearings = Set<Int>()
+  for _ in 0..120 * frames_a_second {
+    fox.step(1 / F32(frames_a_second), none)
+    speeds.add(fox.speed.to_int_clamped())
+    bearings.add((direction(fox.heading).x * 4).to_int_clamped())
+  }
+
+  expect (speeds.size >= 7, bearings.size >= 7, fox.prints.size) == (true, true, 140)
+}
