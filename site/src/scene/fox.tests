@@ -29,8 +29,11 @@ test "however large its counts have grown, it changes its gait, turns and leaves
   (count, frames_a_second) = (F32(each(0, 200_000, 30_000_000)), each(30, 240))
   var fox = Fox { ..Fox(), time: count, paces: count, heading: count }
   var speeds = Set<Int>(), bearings = Set<Int>()
-  for _ in 0..120 * frames_a_second {
+  for frame in 0..300 * frames_a_second {
     fox.step(1 / F32(frames_a_second), none)
+
+    // Setting off from rest doesn't count as a change of gait.
+    if frame < 2 * frames_a_second { continue }
     speeds.add(fox.speed.to_int_clamped())
     bearings.add((direction(fox.heading).x * 4).to_int_clamped())
   }
