@@ -29,16 +29,11 @@ export fn Engine.step(edit self, setting: Setting) {
   @field.step(setting)
 }
 
-export fn Engine.use(edit self, tool: Tool, hand: Vec2, times: Int) {
+export fn Engine.use(edit self, tool: Tool, hand: Vec2) {
   claim never panics
-  claim laws.only_water_changes(old @field, @field)
+  claim laws.is_lawful_use(old @field, @field, tool)
 
-  // One use may move a stone and another bring it back, and then it's bare where it began.
-  claim every id, stone in @field.stones.all {
-    stone == (old @field).stones.all[id] or stone.lichen == 0
-  }
-
-  for _ in 0..times { @field.use(tool, hand) }
+  @field.use(tool, hand)
 }
 
 export fn Engine.jumble(edit self, setting: Setting) {

@@ -51,7 +51,7 @@ fn World.jumble_if_asked(edit self) -> Bool {
 
 fn World.use_tap(edit self) -> Bool {
   point = hand.take_tap() else return false
-  @engine.use(hand.tool, camera().place_at(point), uses_in_tap)
+  for _ in 0..uses_in_tap { @engine.use(hand.tool, camera().place_at(point)) }
   true
 }
 
@@ -60,7 +60,7 @@ fn World.use_held_tool(edit self, seconds: F64) -> Bool {
   if not held.is_pressed { return false }
   @uses_due += seconds * uses_a_second
   uses = @uses_due.to_int_clamped()
-  @engine.use(held.tool, held.place, uses)
+  for _ in 0..uses { @engine.use(held.tool, held.place) }
   @uses_due -= F64(uses)
   uses > 0
 }

@@ -55,7 +55,7 @@ pub fn Field.step(edit self, setting: Setting) {
 fn is_snowbank_melting(tick: Tick) -> Bool { 67 <= tick < 70 }
 
 pub fn Field.use(edit self, tool: Tool, hand: Vec2) {
-  claim laws.is_lawful_use(old self, self)
+  claim laws.is_lawful_use(old self, self, tool)
 
   match tool {
     :scatter => @stones.move_all(tools.scattered(@stones, hand, edit @rng))

@@ -9,6 +9,7 @@ import ./plot {
 }
 import ./seasons { temperature, ticks_in_year }
 import ./stones { only_moved_stones_are_rubbed_bare, still_stones_keep_lichen }
+import ./tools { Tool }
 
 pub spec fn is_lawful_tick(before: Field, after: Field) -> Bool {
   after.tick == (before.tick + 1) % ticks_in_year
@@ -21,8 +22,9 @@ pub spec fn is_lawful_tick(before: Field, after: Field) -> Bool {
     and only_moved_stones_are_rubbed_bare(before.stones, after.stones, Int(before.tick > 48))
 }
 
-pub spec fn is_lawful_use(before: Field, after: Field) -> Bool {
+pub spec fn is_lawful_use(before: Field, after: Field, tool: Tool) -> Bool {
   only_water_changes(before, after)
+    and does_only_its_own_job(before, after, tool)
     and still_stones_keep_lichen(before.stones, after.stones)
     and only_moved_stones_are_rubbed_bare(before.stones, after.stones, 0)
 }
@@ -30,6 +32,7 @@ pub spec fn is_lawful_use(before: Field, after: Field) -> Bool {
 pub spec fn is_lawful_jumble(before: Field, after: Field) -> Bool {
   after.tick == before.tick
     and after.plots.all(plot => plot.heave == 0 and plot.dome == 0)
+    and (every cell in 0..cell_count { after.plots[cell].frost == before.plots[cell].frost })
     and still_stones_keep_lichen(before.stones, after.stones)
     and only_moved_stones_are_rubbed_bare(before.stones, after.stones, 0)
 }
@@ -88,5 +91,15 @@ pub spec fn ground_at_rest_holds_its_stones(before: Field, after: Field) -> Bool
 pub spec fn only_water_changes(before: Field, after: Field) -> Bool {
   after.tick == before.tick and every cell in 0..cell_count {
     after.plots[cell] == Plot { ..before.plots[cell], water: after.plots[cell].water }
+  }
+}
+
+// Watering moves no stone and dries no ground, and the other tools leave the ground alone.
+pub spec fn does_only_its_own_job(before: Field, after: Field, tool: Tool) -> Bool {
+  if tool == :water {
+    after.stones.all == before.stones.all
+      and every cell in 0..cell_count { after.plots[cell].water >= before.plots[cell].water }
+  } else {
+    after.plots == before.plots
   }
 }
