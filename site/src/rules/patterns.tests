@@ -129,3 +129,21 @@ test "rings that formed on the flat stretch once the ground is tilted" {
   expect rings(field).size >= 8
   expect 1.15 < stretch(field, downhill(slope)) < 2.2
 }
+
+test "rings that have formed join into a net when the rain is turned up" {
+  set_time_limit(5m)
+  var field = sorted_field(6, Setting {})
+  for _ in 0..2 { age(edit field, Setting { rain: 100 }) }
+  meshes = clearings(field)
+  expect meshes.size >= 15 and meshes.all(mesh => mesh.size < 2200)
+  expect open_ground(field) < 300
+}
+
+test "rings that have formed give way to stripes when the ground is tilted steeply" {
+  set_time_limit(5m)
+  slope = Slope { x: -60, y: 80 }
+  var field = sorted_field(7, Setting {})
+  age(edit field, Setting { slope })
+  expect rings(field).size < 8
+  expect 10 * pairs(field, downhill(slope) * 6) > 18 * pairs(field, across(downhill(slope)) * 6)
+}
