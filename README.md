@@ -1,19 +1,32 @@
 # Stones Sorted by Frost
 
-A patch of Arctic ground, seen from above and drawn by WebGPU. Each autumn, frost runs in through the stones and creeps out into the soil. Damp soil swells into domes, which suck in more water and shove the stones aside, until they lie in rings. Lichen turns the stillest stones green, then yellow, then orange. A year takes 24 seconds, and brings snow, an aurora, meltwater, flowers and a fox.
+A patch of Arctic ground, seen from above and drawn by WebGPU. Each autumn, frost runs in through the stones and creeps out into the soil. Damp soil swells into domes, which suck in more water and shove the stones aside, until they lie in rings. Lichen turns the stillest stones green, then yellow, and most of them orange. A year takes 24 seconds, and brings snow, an aurora, meltwater, flowers and a fox.
 
 - **Spin the wheel** clockwise to turn the seasons, or pause or hurry them.
 - **Drag the ball** to tilt the ground. Rings stretch on a gentle slope, and become stripes on a steep one.
 - **Turn up the rain** to join the rings into a net.
 - **Scatter, sweep or water** with the pointer. Scattered stones fly in from elsewhere in the field.
 - **Jumble** the whole field, and watch it sort itself again.
-- Scroll or pinch to zoom, and drag with the right button or two fingers to look around. The ⓘ button lists the keys.
+- Scroll or pinch to zoom, and drag with the right button or two fingers to look around.
+- The keys do all of that too, and the ⓘ button lists them. They work a tool in the middle of the view.
 
 To run it:
 
     stet run      # serves it at http://127.0.0.1:8080
     stet prove    # proves the rules
     stet test     # takes a few minutes, since it draws in software
+
+## Questions for the owner
+
+The spec doesn't settle these. Each says what the page does today, and what it could do.
+
+1. **Must the picture keep the rule about heave, as the field does?** The drawn ground trails the field by a quarter of a second. At Play that's one tick, and next to none of its rise falls in the warm half of the year. At Hurry about a third does, under a sky that's held at summer so as not to flash. Stones also lie on a bank of gravel, a seventh as high as a dome, which follows them in any season. Drawing the bare heights would make the domes jerk and the walls look flatter.
+2. **May the hidden strain grow in summer and under dry ground?** It does, in about two fifths of the cells at each warm tick. It's never drawn, but it steers the water and so places later domes. Stopping it would mean tuning the patterns again.
+3. **Has a stone moved, if it leaves and comes back between two frames?** The rules say yes, so it loses its lichen without seeming to stir. That's about one move in 1,400 at Hurry. It could keep its lichen, as it does in a jumble.
+4. **Should every old stone turn orange?** Each rock has a tint of its own, and three in ten stop at yellow or green. So the lichen's spread shows a stone's age, and its color only roughly. With one tint, most of an old field would be the same orange.
+5. **Should rings last for centuries?** On the flat, 14 of the opening field's rings are still closed after 300 years. On a 5° slope they fray, and few are closed after 100, which is under two minutes at Hurry. Leveling the ground mends few of them, and a jumble starts over. Keeping them whole would mean tuning the patterns again.
+6. **Should the field be kept?** A reload brings back the opening field, and a jumble can't be undone. The page could save the field, or offer an undo.
+7. **Should P stop a wheel that's spun while it's paused?** The wheel coasts with Pause still lit, so P first switches to Play. Pressing it again, or clicking Pause, stops it.
 
 ## Its rules
 
@@ -25,6 +38,7 @@ These are proved of the field, which is 18,618 cells whose state is kept in whol
 - **Frost enters stones fastest.** Air that's below zero deepens the frost in every cell that isn't frozen through, and no other air does. After such a tick, a stony cell is frozen through, or else deeper than any cell of soil that had no head start. A head start is more frost in the cell itself or in its six neighbors together, since frost creeps out from the stones.
 - **Frost moves a stone one cell at most in a tick,** and only if the ice under it is swelling or the ground there is thawing. So no stone stirs in winter on ground that's dry or frozen through, or in summer on ground that has thawed.
 - **A stone loses its lichen only when it moves.** After a tick, one use of a tool or a jumble, a stone that's in a new cell is bare. Any other has the lichen that it had, plus one for a tick above zero, up to a limit. That includes a stone that's jumbled back to where it lay.
+- **Each tool keeps to its own job.** Watering moves no stone and dries no ground, and scattering and sweeping leave the ground as it was. No tool or jumble changes the frost.
 - **No tick, tool or jumble panics.**
 
 The proofs stop at what the engine hands to the picture, one tick or use at a time:
@@ -37,9 +51,9 @@ These are only tested:
 
 - That domes do rise in the running field, and that stones do move: off the domes, toward other stones, and back a little in the thaw.
 - How water and strain spread, and that the cells that count as neighbors lie side by side.
-- The patterns, after 12 years. Round rings form on the flat with the rain at 0 or 50, and a net at 100, each from at least three seeds. Rings stretch downhill on a 10° slope, even if they formed on the flat, and give way to stripes at 20°. Each of those slopes is tried from several seeds, facing at least five ways, both along the honeycomb and across it. At 5° the stretch is too slight to tell from chance, and isn't tested.
+- The patterns, after 12 years. Round rings form on the flat with the rain at 0 or 50, and a net at 100, each from at least three seeds. Rings stretch downhill on a 10° slope, and give way to stripes at 20°. Rings that have already formed stretch, give way or join into a net too. Each of those slopes is tried from several seeds, facing at least five ways, both along the honeycomb and across it. At 5° the stretch is too slight to tell from chance, and isn't tested.
 - That a field still changes after 80 years, from one seed.
-- Where the tools put stones and water, and what the wheel, the keys and the camera do.
+- That the tools and the jumble do anything, where they put stones and water, and what the wheel, the dish, the keys and the camera do.
 - The picture. Tests read its pixels to find stones, lichen, domes, moss, mud, pools, hoar, snow, flowers, flakes, rain, the aurora and the fox. They use a software GPU, and the page hasn't been tried on a real one.
 
 The limits in patterns.tests were met from each of 24 seeds. Those on rings and nets in field.tests are stricter, and only a third to two thirds of seeds meet them, since one missing stone opens a wall. If a change fails only those, compare many seeds before and after it.

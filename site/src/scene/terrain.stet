@@ -26,7 +26,7 @@ fn Goals.new(survey: Survey) -> Goals {
   }
 }
 
-// Moss can only take hold on ground that's too dry to heave.
+// Moss takes hold on dry ground, and thins out where that's just damp enough to heave.
 fn Goals.at(self, cell: Int) -> Patch {
   water = @water.items()[cell]
   Patch {
