@@ -16,18 +16,6 @@ To run it:
     stet prove    # proves the rules
     stet test     # takes a few minutes, since it draws in software
 
-## Questions for the owner
-
-The spec doesn't settle these. Each says what the page does today, and what it could do.
-
-1. **Must the picture keep the rule about heave, as the field does?** The drawn ground trails the field by a quarter of a second. At Play that's one tick, and next to none of its rise falls in the warm half of the year. At Hurry about a third does, under a sky that's held at summer so as not to flash. Stones also lie on a bank of gravel, a seventh as high as a dome, which follows them in any season. Drawing the bare heights would make the domes jerk and the walls look flatter.
-2. **May the hidden strain grow in summer and under dry ground?** It does, in about two fifths of the cells at each warm tick. It's never drawn, but it steers the water and so places later domes. Stopping it would mean tuning the patterns again.
-3. **Has a stone moved, if it leaves and comes back between two frames?** The rules say yes, so it loses its lichen without seeming to stir. That's about one move in 1,400 at Hurry. It could keep its lichen, as it does in a jumble.
-4. **Should every old stone turn orange?** Each rock has a tint of its own, and three in ten stop at yellow or green. So the lichen's spread shows a stone's age, and its color only roughly. With one tint, most of an old field would be the same orange.
-5. **Should rings last for centuries?** On the flat, 14 of the opening field's rings are still closed after 300 years. On a 5° slope they fray, and few are closed after 100, which is under two minutes at Hurry. Leveling the ground mends few of them, and a jumble starts over. Keeping them whole would mean tuning the patterns again.
-6. **Should the field be kept?** A reload brings back the opening field, and a jumble can't be undone. The page could save the field, or offer an undo.
-7. **Should P stop a wheel that's spun while it's paused?** The wheel coasts with Pause still lit, so P first switches to Play. Pressing it again, or clicking Pause, stops it.
-
 ## Its rules
 
 These are proved of the field, which is 18,618 cells whose state is kept in whole numbers. They hold for any slope and any rain, and a tick is the one that the page runs, 96 times a year.
@@ -43,9 +31,10 @@ These are proved of the field, which is 18,618 cells whose state is kept in whol
 
 The proofs stop at what the engine hands to the picture, one tick or use at a time:
 
-- A frame can hold several ticks or uses. So between frames a stone may go further than one cell, or leave and come back bare.
-- The picture eases toward each new height, place and lichen over a fraction of a second, and blends neighboring cells. It also draws a low bank of gravel under the stones, which isn't heave.
-- Behind the domes is a hidden strain, which is the heave spread over the neighbors. It sucks in water and limits the dome's height. It can grow in summer or under dry ground, but it isn't drawn and pushes no stone.
+- A frame can hold several ticks or uses. So between frames a stone may go further than one cell, or leave and come back. That counts as a move, so it's bare without seeming to have stirred.
+- The picture eases toward each new height, place and lichen, and blends neighboring cells. The drawn domes trail the field by about a quarter of a second at any pace, so at Hurry some of their rise shows in the warm half of the year.
+- The stones lie on a low bank of gravel, which follows them in any season. It isn't heave.
+- Behind the domes is a hidden strain, which is the heave spread over the neighbors. It sucks in water and limits the dome's height. It may grow in any season and under dry ground, but it's never drawn and pushes no stone.
 
 These are only tested:
 
@@ -57,6 +46,8 @@ These are only tested:
 - The picture. Tests read its pixels to find stones, lichen, domes, moss, mud, pools, hoar, snow, flowers, flakes, rain, the aurora and the fox. They use a software GPU, and the page hasn't been tried on a real one.
 
 The limits in patterns.tests were met from each of 24 seeds. Those on rings and nets in field.tests are stricter, and only a third to two thirds of seeds meet them, since one missing stone opens a wall. If a change fails only those, compare many seeds before and after it.
+
+Rings last for centuries on the flat, but may fray over a century on a slope, and leveling the ground mends few of them. The field isn't saved, so a reload brings back the opening one, and a jumble can't be undone.
 
 Moss, flowers, snow and the fox are only for show, and don't affect the rules.
 
