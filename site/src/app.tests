@@ -364,6 +364,46 @@ test "a long press of P pauses" {
   expect tab.attribute("Pause", "aria-pressed") == "true"
 }
 
+fn lit_pace(tab: BrowserTab) -> Str? {
+  ["Pause", "Play", "Hurry"].first_where(pace => tab.attribute(pace, "aria-pressed") == "true")
+}
+
+fn fling_wheel(tab: BrowserTab) {
+  tab.point_at(css(".wheel"), 52.0, 10.0)
+  tab.pointer_down()
+  tab.point_at(css(".wheel"), 94.0, 52.0)
+  wait(250ms)
+  tab.pointer_up()
+}
+
+test "P stops a paused wheel that was spun or flung, and P again plays" {
+  set_time_limit(5m)
+  (tab, is_flung) = (open_field(), each(false, true))
+  tab.click("Pause")
+  if is_flung { fling_wheel(tab) } else { tab.press("s") }
+  pushed_on = date_on(tab)
+  wait(1s)
+  tab.press("p")
+  stopped_on = date_on(tab)
+  expect lit_pace(tab) == "Pause" and stopped_on != pushed_on
+  wait(48s)
+  expect date_on(tab) == stopped_on
+  tab.press("p")
+  expect lit_pace(tab) == "Play"
+}
+
+test "P plays a paused wheel that has coasted to rest" {
+  set_time_limit(5m)
+  tab = open_field()
+  tab.click("Pause")
+  tab.press("s")
+  wait(40s)
+  tab.press("p")
+  expect (lit_pace(tab), date_on(tab)) == ("Play", ["Summer", "Year 25"])
+  wait(24s)
+  expect date_on(tab) == ["Summer", "Year 26"]
+}
+
 test "holding a key does what one press does, unless it moves something a step at a time" {
   for command in keys.commands {
     if command.id is :tilt(_, _) | :look(_, _) | :zoom(_) { continue }
