@@ -11,7 +11,7 @@ pub fn roll(seconds: F64) { @wheel.roll(seconds) }
 
 pub fn spin() { @wheel.spin() }
 
-pub fn set_pace(pace: Pace) { @wheel.set_pace(pace) }
+pub fn pause_or_play() { @wheel.pause_or_play() }
 
 fn grab(event: PointerEvent) {
   @wheel.grab(event.x - event.width / 2, event.y - event.height / 2)
@@ -57,7 +57,7 @@ view PaceButton(pace: Pace, children: view()) {
     aria-label={pace.label}
     data-tip={pace.label}
     aria-pressed={@wheel.pace == pace}
-    on.click={set_pace(pace)}
+    on.click={@wheel.set_pace(pace)}
   >
     children()
   </button>

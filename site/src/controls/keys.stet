@@ -45,7 +45,7 @@ pub fn press(event: KeyEvent) {
     :use_tool => hand.tap_at(viewport.middle)
     :jumble => hand.jumble()
     :pause if event.repeat => return
-    :pause => calendar.set_pace(if calendar.wheel.pace == :still { :gentle } else { :still })
+    :pause => calendar.pause_or_play()
     :spin => calendar.spin()
     :tilt(x, y) => land.nudge(x, y)
     :look(x, y) => viewport.look(x, y)

@@ -41,6 +41,16 @@ pub fn Wheel.season(self) -> Season {
 
 pub fn Wheel.set_pace(edit self, pace: Pace) { (@pace, @speed) = (pace, pace.speed) }
 
+// Stops a wheel that's turning, however it was started, and plays one that's standing.
+pub fn Wheel.pause_or_play(edit self) {
+  spec was_standing = old @pace == :still and old @speed < Pace.gentle.speed / 10
+  claim if was_standing { @pace == :gentle and @speed == Pace.gentle.speed }
+  claim if not was_standing { @pace == :still and @speed == 0 }
+  claim identical(self, Wheel { ..old self, pace: @pace, speed: @speed })
+
+  @set_pace(if @pace == :still { :gentle } else { :still })
+}
+
 // A push that lasts about ten years, which is long enough for rings to form.
 pub fn Wheel.spin(edit self) { @speed = 2 * top_speed }
 

@@ -43,3 +43,38 @@ test "no hand turns it backward or beyond its top speed" (moves: List<(i8, i8, u
     expect before <= wheel.years <= before + 1.5 * seconds
   }
 }
+
+type Act = set_pace(Pace) | spin | fling(x: i8, y: i8) | pause_or_play | coast(tenths: u8)
+
+fn perform(edit wheel: Wheel, act: Act) {
+  match act {
+    :set_pace(pace) => wheel.set_pace(pace)
+    :spin => wheel.spin()
+    :fling(x, y) => {
+      wheel.grab(1.0, 0.0)
+      wheel.drag(F64(x), F64(y))
+      wheel.roll(0.1)
+      wheel.let_go()
+    }
+    :pause_or_play => wheel.pause_or_play()
+    :coast(tenths) => for _ in 0..tenths { wheel.roll(0.1) }
+  }
+}
+
+// How far it would go in the next second, in years.
+fn next_turn(wheel: Wheel) -> F64 {
+  var later = wheel
+  roll_for(edit later, 1)
+  later.years - wheel.years
+}
+
+test "whatever set it turning, one press stops it dead" (acts: List<Act>) {
+  var wheel = Wheel(0.0)
+  for act in acts {
+    perform(edit wheel, act)
+    var pressed = copy wheel
+    pressed.pause_or_play()
+    if next_turn(wheel) >= 0.1 / 24 { expect (pressed.pace, next_turn(pressed)) == (:still, 0.0) }
+    if next_turn(wheel) < 0.08 / 24 { expect (next_turn(pressed) - 1.0 / 24).abs() < 1e-9 }
+  }
+}
