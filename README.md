@@ -9,6 +9,7 @@ A patch of Arctic ground, seen from above and drawn by WebGPU. Each autumn, fros
 - **Jumble** the whole field, and watch it sort itself again.
 - Scroll or pinch to zoom, and drag with the right button or two fingers to look around.
 - The keys do all of that too, and the ⓘ button lists them. They work a tool in the middle of the view.
+- **P** stops a wheel that's turning, however it was started, and plays one that's standing. A paused wheel that has coasted down below a tenth of Play's speed counts as standing.
 
 To run it:
 
@@ -36,13 +37,15 @@ The proofs stop at what the engine hands to the picture, one tick or use at a ti
 - The stones lie on a low bank of gravel, which follows them in any season. It isn't heave.
 - Behind the domes is a hidden strain, which is the heave spread over the neighbors. It sucks in water and limits the dome's height. It may grow in any season and under dry ground, but it's never drawn and pushes no stone.
 
+Of the controls, it's proved that P chooses Play only for a wheel that's standing, and otherwise chooses Pause and takes all of the wheel's speed away. That the wheel then stays put is only tested.
+
 These are only tested:
 
 - That domes do rise in the running field, and that stones do move: off the domes, toward other stones, and back a little in the thaw.
 - How water and strain spread, and that the cells that count as neighbors lie side by side.
 - The patterns, after 12 years. Round rings form on the flat with the rain at 0 or 50, and a net at 100, each from at least three seeds. Rings stretch downhill on a 10° slope, and give way to stripes at 20°. Rings that have already formed stretch, give way or join into a net too. Each of those slopes is tried from several seeds, facing at least five ways, both along the honeycomb and across it. At 5° the stretch is too slight to tell from chance, and isn't tested.
 - That a field still changes after 80 years, from one seed.
-- That the tools and the jumble do anything, where they put stones and water, and what the wheel, the dish, the keys and the camera do.
+- That the tools and the jumble do anything, where they put stones and water, and what else the wheel, the dish, the keys and the camera do.
 - The picture. Tests read its pixels to find stones, lichen, domes, moss, mud, pools, hoar, snow, flowers, flakes, rain, the aurora and the fox. They use a software GPU, and the page hasn't been tried on a real one.
 
 The limits in patterns.tests were met from each of 24 seeds. Those on rings and nets in field.tests are stricter, and only a third to two thirds of seeds meet them, since one missing stone opens a wall. If a change fails only those, compare many seeds before and after it.

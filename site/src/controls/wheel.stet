@@ -12,6 +12,9 @@ pub table Pace | speed: F64 | label: Str {
   fast         | 1.0        | "Hurry"
 }
 
+// A coasting wheel never quite stops, so a paused one counts as standing below this speed.
+const standing_speed = Pace.gentle.speed / 10
+
 pub table Season | label: Str {
   autumn         | "Autumn"
   winter         | "Winter"
@@ -48,7 +51,7 @@ pub fn Wheel.pause_or_play(edit self) {
   claim if not was_standing { @pace == :still and @speed == 0 }
   claim identical(self, Wheel { ..old self, pace: @pace, speed: @speed })
 
-  @set_pace(if @pace == :still { :gentle } else { :still })
+  @set_pace(if @pace == :still and @speed < standing_speed { :gentle } else { :still })
 }
 
 // A push that lasts about ten years, which is long enough for rings to form.
