@@ -34,7 +34,7 @@ pub fn look(tab: BrowserTab) {
 
 pub fn pixel_of(place: Vec2) -> Vec2 { (place - middle) * pixels_in_cell + window_size / 2 }
 
-fn is_in_view(place: Vec2) -> Bool {
+pub fn is_in_view(place: Vec2) -> Bool {
   (pixel_of(place) / window_size - 0.5).max_abs_component() < 0.45
 }
 
@@ -72,3 +72,12 @@ pub fn soil_where(field: Field, is_wanted: fn(Plot) -> Bool) -> List<Vec2> {
     .filter(cell => is_wanted(field.plots[cell]) and not flowery.has(cell))
     .map(cell => center_of(cell))
 }
+
+// Zooms in on the middle by the keys, and returns how many times larger things now are.
+pub fn zoom_in(tab: BrowserTab, presses: Int) -> F32 {
+  for _ in 0..presses { tab.press("i") }
+  F32(1.25).powi(presses)
+}
+
+// Where in the first view to look for a place, after zooming in.
+pub fn zoomed(place: Vec2, zoom: F32) -> Vec2 { middle + (place - middle) * zoom }

@@ -1,0 +1,55 @@
+// The lichen as a visitor sees it, read from the page's pixels.
+import test_tabs { BrowserTab, TestColor, css, wait }
+import ./looking { colors_at, field_after, is_in_view, look, open_field, zoom_in, zoomed }
+import ./rules/field { Field }
+import ./rules/stones { Stone, full_lichen }
+import ./scene/rocks { open_tops }
+
+with test_tabs
+
+fn vividness(color: TestColor) -> Int {
+  max(max(color.r, color.g), color.b) - min(min(color.r, color.g), color.b)
+}
+
+// What a visitor would call it, in summer. The gaps between the hues have no name.
+fn name_of(color: TestColor) -> Text {
+  (red, green) = (color.r - color.b, color.g - color.b)
+  if vividness(color) < 36 { return "bare" }
+  if green > 0 and red * 100 < green * 80 { return "green" }
+  if red * 75 < green * 100 < red * 108 { return "yellow" }
+  if red * 15 < green * 100 < red * 67 { return "orange" }
+  "unclear: {color.r} {color.g} {color.b}"
+}
+
+// The stones in plain view that are wanted, each with the most vivid color on its top.
+fn stones_seen(
+  tab: BrowserTab,
+  field: Field,
+  zoom: F32,
+  is_wanted: fn(Int, Stone) -> Bool,
+) -> List<(Stone, TestColor)> {
+  all = field.stones.all
+  open_tops(all, id => is_wanted(id, all[id])).filter_map(((stone, top)) => {
+    places = top.map(place => zoomed(place, zoom))
+    if not places.all(is_in_view) { return none }
+    (stone, try colors_at(tab, places).max_by(vividness))
+  })
+}
+
+test "every stone with full lichen is orange, and they aren't all one shade" {
+  set_time_limit(10m)
+  (field, tab) = (field_after(9 * 96), open_field())
+  tab.click("Hurry")
+  wait(9s)
+  tab.click("Pause")
+  zoom = zoom_in(tab, 3)
+  wait(2s)
+  look(tab)
+  expect tab.texts(css(".hub > *")) == ["Summer", "Year 24"]
+  colors = stones_seen(tab, field, zoom, (_, stone) => stone.lichen == full_lichen)
+    .map(((_, color)) => color)
+  expect colors.size >= 10
+  expect colors.map(name_of).filter(name => name != "orange") == []
+  greens = colors.map(color => color.g).sorted()
+  expect greens[greens.size * 3 / 4] - greens[greens.size / 4] > 10
+}
