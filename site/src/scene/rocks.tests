@@ -1,3 +1,5 @@
+import ../rules/stones { Stones, stone_count }
+
 // Points all over the flat top of a rock, in radii from its center.
 fn points_on_top() -> List<Vec2> {
   List.filled_by(24, k => direction(F32(k) * 2.4) * (F32(k) / 24).sqrt() * 0.6)
@@ -14,8 +16,77 @@ pub fn open_tops(stones: [Stone], is_wanted: fn(Int) -> Bool) -> List<(Stone, Li
       (later.place - rock.place).length() > later.radius * 1.2 + rock.radius * 0.6
     })
 
-    if is_clear { tops.push((stones[id], points_on_top().map(at => rock.place + at * rock.radius))) }
+    if is_clear {
+      tops.push((stones[id], points_on_top().map(at => rock.place + at * rock.radius)))
+    }
   }
 
   tops
+}
+
+// Lichen grows by one in each of a year's warm ticks.
+const summer = 47
+
+// The rule as README.md gives it.
+table color_for(lichen: Int) -> Text {
+  0..=46    => "bare"
+  47..=234  => "green"
+  235..=469 => "yellow"
+  else      => "orange"
+}
+
+// Plain white light, which shows a rock in its own colors.
+fn studio() -> Sky {
+  Sky { ..Sky(0.8, 0, 0, 0.01), sunlight: shading.black, skylight: white }
+}
+
+fn Rock.top_colors(self, sky: Sky) -> List<Rgb> {
+  points_on_top().map(at => (@color_at(at, @place, sky) else panic("it's off the rock")).rgb())
+}
+
+fn vividness(color: Rgb) -> F32 { 1 - color.b / max(color.r, color.g) }
+
+// What a visitor would call a rock's most vivid spot. The gaps between the hues have no name.
+fn Rock.color_name(self) -> Text {
+  color = @top_colors(studio()).max_by(vividness) else panic("it has a top")
+  if vividness(color) < 0.4 { return "bare" }
+  if color.r < color.g * 0.8 { return "green" }
+  if color.g < color.r < color.g * 1.6 { return "yellow" }
+  if color.r > color.g * 3 { return "orange" }
+  "unclear"
+}
+
+fn count_miscolored(rocks: Rocks, stones: [Stone]) -> Int {
+  shown = rocks.shown.items()
+  List
+    .filled_by(stones.size, id => id)
+    .count(id => shown[id].color_name() != color_for(stones[id].lichen))
+}
+
+fn all_aged(lichen: stones.Lichen) -> List<Stone> {
+  Stones().all.map(stone => Stone { ..stone, lichen })
+}
+
+test "each of the field's rocks turns green, yellow and orange at the same ages" {
+  set_time_limit(2m)
+  aged = all_aged(each(1, 5, 10) * summer - each(0, 1))
+  expect count_miscolored(Rocks(aged), aged) == 0
+}
+
+test "a rock of any age has the color for that age" {
+  set_time_limit(2m)
+  aged = Stones().all.map(stone => Stone { ..stone, lichen: stone.cell % (full_lichen + 1) })
+  expect count_miscolored(Rocks(aged), aged) == 0
+}
+
+test "in the first frame after stones age or move, each has the color for its new age" {
+  set_time_limit(2m)
+  var rocks = Rocks(all_aged(10 * summer - 1))
+  later = all_aged(10 * summer).map(stone => {
+    if stone.cell % 2 == 0 { stone } else { Stone { cell: stone.cell + stone_count } }
+  })
+
+  rocks.follow(later)
+  rocks.glide(1.0 / 60)
+  expect count_miscolored(rocks, later) == 0
 }
