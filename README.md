@@ -1,6 +1,6 @@
 # Stones Sorted by Frost
 
-A patch of Arctic ground, seen from above and drawn by WebGPU. Each autumn, frost runs in through the stones and creeps out into the soil. Damp soil swells into domes, which suck in more water and shove the stones aside, until they lie in rings. Lichen turns the stillest stones green, then yellow, and most of them orange. A year takes 24 seconds, and brings snow, an aurora, meltwater, flowers and a fox.
+A patch of Arctic ground, seen from above and drawn by WebGPU. Each autumn, frost runs in through the stones and creeps out into the soil. Damp soil swells into domes, which suck in more water and shove the stones aside, until they lie in rings. Lichen shows how long each stone has lain still. A year takes 24 seconds, and brings snow, an aurora, meltwater, flowers and a fox.
 
 - **Spin the wheel** clockwise to turn the seasons, or pause or hurry them.
 - **Drag the ball** to tilt the ground. Rings stretch on a gentle slope, and become stripes on a steep one.
@@ -10,6 +10,8 @@ A patch of Arctic ground, seen from above and drawn by WebGPU. Each autumn, fros
 - Scroll or pinch to zoom, and drag with the right button or two fingers to look around.
 - The keys do all of that too, and the ⓘ button lists them. They work a tool in the middle of the view.
 - **P** stops a wheel that's turning, however it was started, and plays one that's standing. A paused wheel that has coasted down below a tenth of Play's speed counts as standing.
+
+A stone is bare until it has lain still for **1 summer**, and then its lichen is **green**. It turns **yellow after 5 summers**, and **orange after 10**. A summer here is the warm half of a year, which is when lichen grows. The ages are the same for every stone, and only the shade and the spots differ. The spots go on spreading for 17 summers, and a stone is bare again as soon as it moves.
 
 To run it:
 
@@ -33,9 +35,11 @@ These are proved of the field, which is 18,618 cells whose state is kept in whol
 The proofs stop at what the engine hands to the picture, one tick or use at a time:
 
 - A frame can hold several ticks or uses. So between frames a stone may go further than one cell, or leave and come back. That counts as a move, so it's bare without seeming to have stirred.
-- The picture eases toward each new height, place and lichen, and blends neighboring cells. The drawn domes trail the field by about a quarter of a second at any pace, so at Hurry some of their rise shows in the warm half of the year.
+- The picture eases toward each new height and place, and blends neighboring cells. The drawn domes trail the field by about a quarter of a second at any pace, so at Hurry some of their rise shows in the warm half of the year.
 - The stones lie on a low bank of gravel, which follows them in any season. It isn't heave.
 - Behind the domes is a hidden strain, which is the heave spread over the neighbors. It sucks in water and limits the dome's height. It may grow in any season and under dry ground, but it's never drawn and pushes no stone.
+
+Of the picture, it's proved that the color chosen for a stone's lichen follows the ages above, and that a stone with more lichen never gets a younger one. That it's drawn in that color is only tested, on each of the 5,600 rocks. The light still tints it, most of all under the aurora.
 
 Of the controls, it's proved that P chooses Play only for a wheel that's standing, and otherwise chooses Pause and takes all of the wheel's speed away. That the wheel then stays put is only tested.
 

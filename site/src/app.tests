@@ -423,6 +423,8 @@ test "a dialog explains the toy" {
   tab = open_tab("/")
   tab.click("How it works")
   expect tab.is_visible("Nobody arranged these stones") and tab.is_visible("Spin the wheel")
+  ages = "green after 1 summer, yellow after 5 summers, and orange after 10 summers."
+  expect tab.has_text(css("dialog"), ages)
   tab.click("Close")
   expect not tab.is_visible("Nobody arranged these stones")
 }

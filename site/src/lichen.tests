@@ -3,7 +3,7 @@ import test_tabs { BrowserTab, TestColor, css, wait }
 import ./looking { colors_at, field_after, is_in_view, look, open_field, zoom_in, zoomed }
 import ./rules/field { Field }
 import ./rules/stones { Stone, full_lichen }
-import ./scene/rocks { open_tops }
+import ./scene/rocks { color_for, open_tops }
 
 with test_tabs
 
@@ -52,4 +52,19 @@ test "every stone with full lichen is orange, and they aren't all one shade" {
   expect colors.map(name_of).filter(name => name != "orange") == []
   greens = colors.map(color => color.g).sorted()
   expect greens[greens.size * 3 / 4] - greens[greens.size / 4] > 10
+}
+
+test "the opening field has stones of all four colors, each with the one for its age" {
+  set_time_limit(10m)
+  (field, tab) = (field_after(0), open_field())
+  tab.click("Pause")
+  zoom = zoom_in(tab, 4)
+  look(tab)
+  seen = stones_seen(tab, field, zoom, (id, stone) => id % 3 == 0 or stone.lichen >= 470)
+  for name in ["bare", "green", "yellow", "orange"] {
+    names = seen
+      .filter(((stone, _)) => color_for(stone.lichen) == name)
+      .map(((_, color)) => name_of(color))
+    expect names.size >= 3 and names.filter(other => other != name) == []
+  }
 }

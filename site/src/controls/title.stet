@@ -2,6 +2,7 @@
 import icons { Icon }
 import widgets/dialog { Dialog }
 import widgets/shortcuts
+import ../scene/lichen { Hue }
 import ./keys
 
 pub view Title() {
@@ -28,6 +29,8 @@ pub view Title() {
   }
 }
 
+fn age_of(hue: Hue) -> Text { hue.summers.with_noun("summer", "summers") }
+
 view Explanation() {
   <p>
     "Frost runs into the ground through the stones, and creeps out into the soil. "
@@ -36,7 +39,8 @@ view Explanation() {
     "and a slope draws them out into stripes."
   </p>
   <p>
-    "Lichen shows how long a stone has lain still: first green, then yellow, then orange. "
+    "Lichen shows how long a stone has lain still: green after {age_of(:green)}, "
+    "yellow after {age_of(:yellow)}, and orange after {age_of(:orange)}. "
     "One move rubs it off. No stone is ever added or lost, "
     "so those that you scatter come from elsewhere in the field."
   </p>

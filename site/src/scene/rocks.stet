@@ -9,14 +9,15 @@ import shading {
 import ../rules/lattice
 import ../rules/stones { Stone, full_lichen }
 import ./camera { Camera }
+import ./lichen { Hue, hue_of }
 import ./sky { Sky }
 
 // `lichen` runs from 0 to 1, and so does `kind`, which picks the shape and the color. `lift` is the
 // height above the ground.
-data Rock { place: Vec2, lichen: F32, kind: F32, radius: F32, turn: F32, lift: F32 = 0 }
+data Rock { place: Vec2, lichen: F32, hue: Hue, kind: F32, radius: F32, turn: F32, lift: F32 = 0 }
 
 // Where the rules have a stone, and its lichen.
-data Goal { place: Vec2, lichen: F32 }
+data Goal { place: Vec2, lichen: F32, hue: Hue }
 
 pub type Rocks { shown: gpu.Buffer<Rock>, goals: gpu.Buffer<Goal> }
 
@@ -25,6 +26,7 @@ pub fn Rocks.new(stones: [Stone]) -> Rocks {
   shown = List.filled_by(goals.size, id => Rock {
     place: goals[id].place + offset_of(random(id)),
     lichen: goals[id].lichen,
+    hue: goals[id].hue,
     kind: random(id),
     // Later rocks cover earlier ones, so the largest come last.
     radius: 0.5 + F32(id) / F32(goals.size) * 0.2 + (F32(id) / F32(goals.size)).powi(14) * 0.35,
@@ -35,7 +37,11 @@ pub fn Rocks.new(stones: [Stone]) -> Rocks {
 }
 
 fn goal_of(stone: Stone) -> Goal {
-  Goal { place: lattice.center_of(stone.cell), lichen: F32(stone.lichen) / full_lichen }
+  Goal {
+    place: lattice.center_of(stone.cell),
+    lichen: F32(stone.lichen) / full_lichen,
+    hue: hue_of(stone.lichen),
+  }
 }
 
 // Each rock lies a little off its cell's center, which hides the honeycomb.
@@ -52,7 +58,9 @@ pub fn Rocks.glide(edit self, seconds: F32) {
     rock.place = lattice.wrapped(rock.place + way * share)
     rock.turn += min(way.length(), 6) * share * (rock.kind - 0.5) * 2
     rock.lift = mix(rock.lift, min(way.length() * 0.3, 3), saturate(share * 3))
-    rock.lichen = mix(rock.lichen, goal.lichen, share)
+
+    // Lichen isn't eased, or a stone that had just moved would look older than those around it.
+    (rock.lichen, rock.hue) = (goal.lichen, goal.hue)
   })
 }
 
@@ -86,9 +94,9 @@ fn Rock.color_at(self, at: Vec2, place: Vec2, sky: Sky) -> Rgba? {
   if cover <= 0 { return none }
 
   // The markings turn with the rock.
-  mark = at.rotate(direction(-@turn)) + @kind * 200
-  bare = mineral(@kind) * (0.82 + noise(mark * 4) * 0.36)
-  color = with_lichen(bare, @lichen, @kind, mark) * (1 - smoothstep(0.72, 1.05, reach) * 0.5)
+  mark = at.rotate(direction(-@turn))
+  bare = mineral(@kind) * (0.82 + noise((mark + @kind * 200) * 4) * 0.36)
+  color = with_lichen(bare, @lichen, @hue, @kind, mark) * (1 - smoothstep(0.72, 1.05, reach) * 0.5)
   (color * sky.light(place, normal, 1)).with_alpha(cover)
 }
 
@@ -118,12 +126,15 @@ fn mineral(kind: F32) -> Rgb {
     .mix(rgb(0.44, 0.34, 0.28), smoothstep(0.88, 1, kind))
 }
 
-// Lichen starts as pale green spots, and turns yellow and then orange as it spreads.
-fn with_lichen(bare: Rgb, lichen: F32, kind: F32, mark: Vec2) -> Rgb {
-  spots = noise(mark * 1.7) * 0.7 + noise(mark * 6) * 0.3
-  age = lichen * (0.72 + direction(kind * 500).x * 0.4)
-  color = rgb(0.28, 0.44, 0.2)
-    .mix(rgb(0.48, 0.38, 0.04), smoothstep(0.15, 0.5, age))
-    .mix(rgb(0.56, 0.115, 0.015), smoothstep(0.5, 0.95, age))
-  bare.mix(color, smoothstep(0, 0.08, saturate(lichen).pow(0.45) * 0.7 - spots))
+// Lichen spreads in spots. The first is always on the rock's top, so every rock shows its hue.
+fn with_lichen(bare: Rgb, lichen: F32, hue: Hue, kind: F32, mark: Vec2) -> Rgb {
+  if hue == :bare { return bare }
+  (broad, fine) = (noise((mark + kind * 200) * 1.7), noise((mark + kind * 200) * 6))
+  from_first = (mark - direction(kind * 700) * 0.3).length()
+  spots = (broad * 0.7 + fine * 0.3) * smoothstep(0, 0.7, from_first)
+  shade = (0.35 + direction(kind * 500).x * 0.3 + fine * 0.35).powi(2)
+  bare.mix(
+    hue.deep.mix(hue.pale, shade),
+    smoothstep(0, 0.08, saturate(lichen).pow(0.45) * 0.66 - spots),
+  )
 }

@@ -28,7 +28,7 @@ pub fn open_tops(stones: [Stone], is_wanted: fn(Int) -> Bool) -> List<(Stone, Li
 const summer = 47
 
 // The rule as README.md gives it.
-table color_for(lichen: Int) -> Text {
+pub table color_for(lichen: Int) -> Text {
   0..=46    => "bare"
   47..=234  => "green"
   235..=469 => "yellow"
