@@ -2,6 +2,7 @@
 import test_tabs { BrowserTab, TestColor, css, wait }
 import ./looking { colors_at, field_after, is_in_view, look, open_field, zoom_in, zoomed }
 import ./rules/field { Field }
+import ./rules/ground { Setting }
 import ./rules/stones { Stone, full_lichen }
 import ./scene/rocks { color_for, open_tops }
 
@@ -21,18 +22,19 @@ fn name_of(color: TestColor) -> Text {
   "unclear: {color.r} {color.g} {color.b}"
 }
 
-// The stones in plain view that are wanted, each with the most vivid color on its top.
+// The stones in plain view that are wanted, each with the color on its top that scores highest.
 fn stones_seen(
   tab: BrowserTab,
   field: Field,
   zoom: F32,
+  score: fn(TestColor) -> Int,
   is_wanted: fn(Int, Stone) -> Bool,
 ) -> List<(Stone, TestColor)> {
   all = field.stones.all
   open_tops(all, id => is_wanted(id, all[id])).filter_map(((stone, top)) => {
     places = top.map(place => zoomed(place, zoom))
     if not places.all(is_in_view) { return none }
-    (stone, try colors_at(tab, places).max_by(vividness))
+    (stone, try colors_at(tab, places).max_by(score))
   })
 }
 
@@ -46,7 +48,7 @@ test "every stone with full lichen is orange, and they aren't all one shade" {
   wait(2s)
   look(tab)
   expect tab.texts(css(".hub > *")) == ["Summer", "Year 24"]
-  colors = stones_seen(tab, field, zoom, (_, stone) => stone.lichen == full_lichen)
+  colors = stones_seen(tab, field, zoom, vividness, (_, stone) => stone.lichen == full_lichen)
     .map(((_, color)) => color)
   expect colors.size >= 10
   expect colors.map(name_of).filter(name => name != "orange") == []
@@ -60,11 +62,35 @@ test "the opening field has stones of all four colors, each with the one for its
   tab.click("Pause")
   zoom = zoom_in(tab, 4)
   look(tab)
-  seen = stones_seen(tab, field, zoom, (id, stone) => id % 3 == 0 or stone.lichen >= 470)
+  seen = stones_seen(tab, field, zoom, vividness, (id, stone) => id % 3 == 0 or stone.lichen >= 470)
   for name in ["bare", "green", "yellow", "orange"] {
     names = seen
       .filter(((stone, _)) => color_for(stone.lichen) == name)
       .map(((_, color)) => name_of(color))
     expect names.size >= 3 and names.filter(other => other != name) == []
+  }
+}
+
+fn warmth(color: TestColor) -> Int { color.r - color.b }
+
+test "old stones can be told from bare ones all through the autumn, winter and spring" {
+  set_time_limit(10m)
+  var field = field_after(0)
+  (first, tab) = (copy field.stones.all, open_field())
+  zoom = zoom_in(tab, 3)
+  for (season, seconds) in [("Autumn", 8), ("Winter", 6), ("Spring", 5)] {
+    wait(1s * seconds - 250ms)
+    look(tab)
+    for _ in 0..seconds * 4 { field.step(Setting {}) }
+    expect tab.texts(css(".hub strong")) == [season]
+
+    seen = stones_seen(tab, field, zoom, warmth, (id, stone) => {
+      stone.cell == first[id].cell and (stone.lichen > 470 or 0 < stone.lichen < 47)
+    })
+
+    aged = seen.filter(((stone, _)) => stone.lichen > 470).map(((_, color)) => warmth(color))
+    bare = seen.filter(((stone, _)) => stone.lichen < 47).map(((_, color)) => warmth(color))
+    expect aged.size >= 8 and bare.size >= 8
+    expect (aged.min() else 0) > (bare.max() else 0) + 40
   }
 }

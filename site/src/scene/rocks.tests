@@ -90,3 +90,23 @@ test "in the first frame after stones age or move, each has the color for its ne
   rocks.glide(1.0 / 60)
   expect count_miscolored(rocks, later) == 0
 }
+
+// How the lichen changes each color on a rock's top, whatever the light.
+fn Rock.tints(self, sky: Sky) -> List<Rgb> {
+  stripped = Rock { ..self, lichen: 0, hue: :bare }.top_colors(sky)
+  colors = @top_colors(sky)
+  List.filled_by(colors.size, k => colors[k].over(stripped[k]))
+}
+
+test "a rock shows the same lichen at each tick of the year, however fast the years go" {
+  rocks = Rocks(Stones().all[..20].map(stone => Stone { ..stone, lichen: 47 + stone.cell * 39 }))
+  (tick, blur) = (each(0..96), F32(each(0, 1, 2)) / 2)
+  sky = Sky(F32(tick) / 96, blur, F32(tick), 0.01)
+  for rock in rocks.shown.items() {
+    in_season = rock.tints(sky)
+    for k, tint in rock.tints(studio()) {
+      change = in_season[k] - tint
+      expect change.r.abs() + change.g.abs() + change.b.abs() < 0.001
+    }
+  }
+}
