@@ -50,7 +50,7 @@ These are only tested:
 - The patterns, after 12 years. Round rings form on the flat with the rain at 0 or 50, and a net at 100, each from at least three seeds. Rings stretch downhill on a 10° slope, and give way to stripes at 20°. Rings that have already formed stretch, give way or join into a net too. Each of those slopes is tried from several seeds, facing at least five ways, both along the honeycomb and across it. At 5° the stretch is too slight to tell from chance, and isn't tested.
 - That a field still changes after 80 years, from one seed.
 - That the tools and the jumble do anything, where they put stones and water, and what else the wheel, the dish, the keys and the camera do.
-- That the picture keeps a still stone's lichen in every season.
+- That the picture keeps the rules too. A still stone shows its lichen in every season. At Play, no drawn dome visibly rises from a second after the air turns warm until the next frost.
 - The rest of the picture. Tests read its pixels to find stones, lichen, domes, moss, mud, pools, hoar, snow, flowers, flakes, rain, the aurora and the fox. They use a software GPU, and the page hasn't been tried on a real one.
 
 The limits in patterns.tests were met from each of 24 seeds. Those on rings and nets in field.tests are stricter, and only a third to two thirds of seeds meet them, since one missing stone opens a wall. If a change fails only those, compare many seeds before and after it.

@@ -65,6 +65,20 @@ test "the moss turns red, hoar creeps out from the stones, and then snow lies" {
   expect snow.r > 170 and snow.b >= snow.r
 }
 
+// The wind sweeps the snow off a dome as it rises, so the bare ground shows its height.
+test "a second after the air turns warm, the domes have stopped coming through the snow" {
+  set_time_limit(5m)
+  (field, tab) = (field_after(78), open_field())
+  domes = soil_where(field, plot => plot.dome > 3000)
+  wait(19500ms)
+  tab.click("Pause")
+  look(tab)
+  swept = colors_at(tab, domes).count(color => color.b < 180)
+  wait(10s)
+  look(tab)
+  expect swept > 50 and colors_at(tab, domes).count(color => color.b < 180) < swept * 11 / 10
+}
+
 fn date_on(tab: BrowserTab) -> List<Text> { tab.texts(css(".hub > *")) }
 
 test "the buttons pause and hurry the years, and dragging the wheel brings the winter" {
