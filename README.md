@@ -36,6 +36,7 @@ The proofs stop at what the engine hands to the picture, one tick or use at a ti
 
 - A frame can hold several ticks or uses. So between frames a stone may go further than one cell, or leave and come back. That counts as a move, so it's bare without seeming to have stirred.
 - The picture eases toward each new height and place, and blends neighboring cells. The drawn domes trail the field by about a quarter of a second at any pace, so at Hurry some of their rise shows in the warm half of the year.
+- A pool is drawn where the water is, but its shore is rounded and bent by a cell or so, to hide the honeycomb.
 - The stones lie on a low bank of gravel, which follows them in any season. It isn't heave.
 - Behind the domes is a hidden strain, which is the heave spread over the neighbors. It sucks in water and limits the dome's height. It may grow in any season and under dry ground, but it's never drawn and pushes no stone.
 
@@ -51,7 +52,7 @@ These are only tested:
 - That a field still changes after 80 years, from one seed.
 - That the tools and the jumble do anything, where they put stones and water, and what else the wheel, the dish, the keys and the camera do.
 - That the picture keeps the rules too. A still stone shows its lichen in every season. At Play, no drawn dome visibly rises from a second after the air turns warm until the next frost.
-- The rest of the picture. Tests read its pixels to find stones, lichen, domes, moss, mud, pools, hoar, snow, flowers, flakes, rain, the aurora and the fox. They use a software GPU, and the page hasn't been tried on a real one.
+- The rest of the picture. Tests read its pixels to find stones, lichen, domes, moss, mud, pools and their shores, hoar, snow, flowers, flakes, rain, the aurora and the fox. They use a software GPU, and the page hasn't been tried on a real one.
 
 The limits in patterns.tests were met from each of 24 seeds. Those on rings and nets in field.tests are stricter, and only a third to two thirds of seeds meet them, since one missing stone opens a wall. If a change fails only those, compare many seeds before and after it.
 

@@ -85,11 +85,17 @@ fn Spot.snow_cover(self, sky: Sky) -> F32 {
   smoothstep(0, 0.25, depth * 1.25 - @patch.dome * 2.1 - @coarse * 0.5 - @fine * 0.15)
 }
 
+// The mud has hollows and hummocks, which give a pool its bays and points. It's 0 on the average.
+fn Spot.hollow(self) -> F32 {
+  (broad, small) = (noise(@place.rotate(vec2(0.6, 0.8)) * 0.36 + 53), noise(@place * 0.8 + 11))
+  (broad - 0.5) * 0.48 + (small - 0.5) * 0.2 + (@fine - 0.5) * 0.08
+}
+
 // For a while after the thaw, water stands in the middle of each ring and mirrors the sky. In other
 // seasons it only stands where it has just been poured.
 fn Spot.under_meltwater(self, bed: Rgb, sky: Sky) -> Rgb {
-  brim = mix(0.95, 0.5, sky.melt)
-  depth = @patch.water + (@coarse - 0.5) * 0.25 * sky.melt - brim
+  brim = mix(0.95, 0.485, sky.melt)
+  depth = @patch.water * (1 + @hollow() * sky.melt) - brim
   ripples = noise(@place * vec2(0.7, 1.8) + vec2(@coarse * 4, sky.time * 0.9))
   clouds = smoothstep(0.35, 0.9, noise(@place * 0.13 - sky.time * 0.12) * 0.7 + ripples * 0.22)
   mirrored = sky.skylight * rgb(0.05, 0.3, 0.42).mix(rgb(1, 1.35, 1.3), clouds)

@@ -1,7 +1,8 @@
 // The ground as shaders see it, with the cells and the ticks both smoothed away.
 import gpu
 import graphics { Frame, Output, Sampler, Texture }
-import shading { Vec2, exp, floor, mix, modulo, rgba, smoothstep }
+import math { tau }
+import shading { Vec2, direction, exp, floor, mix, modulo, rgba, smoothstep }
 import ../engine { Survey }
 import ../rules/lattice { cell_count, row_height, size }
 
@@ -81,8 +82,9 @@ pub fn Terrain.maps(self, edit frame: Frame) -> Maps {
     (edit pass) => {
       pass.fill_with_output(:replace, pixel => {
         patch = patch_at(@patches.items(), pixel.uv * size)
+        water = rounded_water(@patches.items(), pixel.uv * size, patch.water)
         Output {
-          color: rgba(patch.frost, patch.water, patch.dome, patch.stoniness),
+          color: rgba(patch.frost, water, patch.dome, patch.stoniness),
           second: rgba(patch.moss, 0, 0, 0),
         }
       })
@@ -90,6 +92,14 @@ pub fn Terrain.maps(self, edit frame: Frame) -> Maps {
   )
 
   Maps { levels: maps[0], moss: maps[1] }
+}
+
+// Water gathers in hexagons, as the cells do. The mean of a small circle rounds their corners off.
+// Only poured water gets near the top of its range, and that's round already.
+fn rounded_water(patches: [Patch], place: Vec2, water: F32) -> F32 {
+  var total: F32 = 0
+  for step in 0..5 { total += patch_at(patches, place + direction(F32(step) * tau / 5) * 1.4).water }
+  mix(total / 5, water, smoothstep(0.93, 0.95, water))
 }
 
 // Blends the rows above and below a place.
