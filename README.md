@@ -4,7 +4,7 @@ A patch of Arctic ground, seen from above and drawn by WebGPU. Each autumn, fros
 
 - **Spin the wheel** clockwise to turn the seasons, or pause or hurry them.
 - **Drag the ball** to tilt the ground. Rings stretch on a gentle slope, and become stripes on a steep one.
-- **Turn up the rain** to join the rings into a net.
+- **Turn up the rain** to join the rings into a net. The words by its slider go from "No rain" to "Heavy rain".
 - **Scatter, sweep or water** with the pointer. Scattered stones fly in from elsewhere in the field.
 - **Jumble** the whole field, and watch it sort itself again.
 - Scroll or pinch to zoom, and drag with the right button or two fingers to look around.

@@ -454,6 +454,23 @@ test "the controls fit a phone, either way up" {
   }
 }
 
+test "the words by the slider say how much rain there is, and fit it on a phone either way up" {
+  (width, height) = each((360, 700), (640, 340), (1200, 800))
+  tab = open_tab("/")
+  tab.resize(width, height)
+  for (rain, words) in [
+    ("0", "No rain"), ("20", "Light rain"), ("50", "Moderate rain"), ("100", "Heavy rain"),
+  ] {
+    tab.type("Rain", rain)
+    expect tab.texts(css("label.bar")) == [words]
+    (bar, text) = (tab.bounding_box(css("label.bar")), tab.bounding_box(css("label.bar small")))
+    slider = tab.bounding_box("Rain")
+    expect text.y >= bar.y and not text.overlaps(slider)
+    expect slider.y + slider.height <= bar.y + bar.height
+    expect not tab.overflows_horizontally(css("label.bar small"))
+  }
+}
+
 fn is_blue(color: TestColor) -> Bool { color.b > color.r + 40 }
 
 test "on a tilted field, water lands under the finger that pours it" {

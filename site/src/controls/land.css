@@ -21,5 +21,6 @@
   box-shadow: 1px 3px 6px rgb(0 0 0 / 0.6);
 }
 
-label.bar { width: var(--dial); height: 44px; gap: 8px; padding-inline: 12px; }
+label.bar { flex-wrap: wrap; width: var(--dial); height: 44px; gap: 0 8px; padding-inline: 12px; border-radius: 18px; }
+label.bar small { width: 100%; color: inherit; font-size: 12px; line-height: 1.25; text-align: center; white-space: nowrap; }
 input { flex: 1; min-width: 0; accent-color: #e8b04a; }

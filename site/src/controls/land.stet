@@ -1,7 +1,7 @@
 // The controls for the lie of the land: a dish that tilts it, and a slider for the rain.
 import icons { Icon }
 import shading { vec2 }
-import ../rules/ground { Setting }
+import ../rules/ground { Rain, Setting }
 import ../rules/slope { Slope, steepest }
 import ./grip { Grip }
 
@@ -46,6 +46,13 @@ fn describe(slope: Slope) -> Text {
   if degrees == 0 { "Flat" } else { "{degrees.to_fixed(0)}° slope" }
 }
 
+table describe_rain(rain: Rain) -> Str {
+  0       => "No rain"
+  1..=33  => "Light rain"
+  34..=66 => "Moderate rain"
+  else    => "Heavy rain"
+}
+
 fn follow(event: PointerEvent) {
   scale = steepest / (max(event.width, 1.0) * travel / 100)
   @setting.slope =
@@ -72,6 +79,7 @@ pub view Land() {
       ></span>
     </div>
     <label class="bar" data-tip="More rain joins the rings into a net">
+      <small>{describe_rain(@setting.rain)}</small>
       <Icon name={icons.cloud_rain}/>
       <input
         type="range"
