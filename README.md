@@ -8,10 +8,10 @@ A patch of Arctic ground, seen from above and drawn by WebGPU. Each autumn, fros
 - **Scatter, sweep or water** with the pointer. Scattered stones fly in from elsewhere in the field.
 - **Jumble** the whole field, and watch it sort itself again.
 - Scroll or pinch to zoom, and drag with the right button or two fingers to look around.
-- The keys do all of that too, and the ⓘ button lists them. They work a tool in the middle of the view.
+- The keys do all of that too, and the ⓘ button lists them. They work a tool in the middle of the view, and do nothing while that list is open.
 - **P** stops a wheel that's turning, however it was started, and plays one that's standing. A paused wheel that has coasted down below a tenth of Play's speed counts as standing.
 
-A stone is bare until it has lain still for **1 summer**, and then its lichen is **green**. It turns **yellow after 5 summers**, and **orange after 10**. A summer here is the warm half of a year, which is when lichen grows. The ages are the same for every stone, and only the shade and the spots differ. The spots go on spreading for 17 summers, and a stone is bare again as soon as it moves.
+A stone is bare until it has lain still for **1 summer**, and then its lichen is **green**. It turns **yellow after 5 summers**, and **orange after 10**. A summer here is the warm half of a year, which is when lichen grows. The ages are the same for every stone, so of two stones the one that has lain still longer never has the younger color. Only the shade and the spots differ. The spots go on spreading for 17 summers, and a stone is bare again as soon as it moves.
 
 To run it:
 

@@ -18,6 +18,7 @@ pub table Hue | summers: Int | deep: Rgb               | pale: Rgb {
 }
 
 pub fn hue_of(lichen: Lichen) -> Hue {
+  claim never panics
   claim (result == :bare) == (lichen < 47)
   claim (result == :green) == (47 <= lichen < 5 * 47)
   claim (result == :yellow) == (5 * 47 <= lichen < 10 * 47)

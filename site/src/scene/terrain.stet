@@ -98,7 +98,10 @@ pub fn Terrain.maps(self, edit frame: Frame) -> Maps {
 // Only poured water gets near the top of its range, and that's round already.
 fn rounded_water(patches: [Patch], place: Vec2, water: F32) -> F32 {
   var total: F32 = 0
-  for step in 0..5 { total += patch_at(patches, place + direction(F32(step) * tau / 5) * 1.4).water }
+  for step in 0..5 {
+    total += patch_at(patches, place + direction(F32(step) * tau / 5) * 1.4).water
+  }
+
   mix(total / 5, water, smoothstep(0.93, 0.95, water))
 }
 
