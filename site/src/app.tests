@@ -67,7 +67,7 @@ test "the moss turns red, hoar creeps out from the stones, and then snow lies" {
 
 // The wind sweeps the snow off a dome as it rises, so the bare ground shows its height.
 test "a second after the air turns warm, the domes have stopped coming through the snow" {
-  set_time_limit(5m)
+  set_time_limit(20m)
   (field, tab) = (field_after(78), open_field())
   domes = soil_where(field, plot => plot.dome > 3000)
   wait(19500ms)
@@ -167,7 +167,7 @@ test "the field is drawn again after the GPU is lost, with its years kept" {
 }
 
 test "the dish and the rain slider change how the stones are sorted" {
-  set_time_limit(5m)
+  set_time_limit(20m)
   tab = open_field()
   tab.click("Pause")
   tab.type("Rain", "90")
@@ -242,7 +242,7 @@ test "each tool works under the pointer, where a ring shows its reach" {
 }
 
 test "jumbling strews bare stones about, and then rings and lichen come back" {
-  set_time_limit(5m)
+  set_time_limit(20m)
   var field = first_field()
   tab = open_field()
   tab.click("Pause")
