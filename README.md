@@ -6,6 +6,7 @@ A patch of Arctic ground, seen from above and drawn by WebGPU. Each autumn, fros
 - **Drag the ball** to tilt the ground. Rings stretch on a gentle slope, and become stripes on a steep one.
 - **Turn up the rain** to join the rings into a net. The words by its slider go from "No rain" to "Heavy rain".
 - **Scatter, sweep or water** with the pointer. Scattered stones fly in from elsewhere in the field.
+- **Dig** a trench (key 4) to see the frost from the side, and **paint** stones (key 5) to see where it takes them.
 - **Jumble** the whole field, and watch it sort itself again.
 - Scroll or pinch to zoom, and drag with the right button or two fingers to look around.
 - The keys do all of that too, and the ⓘ button lists them. They work a tool in the middle of the view, and do nothing while that list is open.
@@ -18,6 +19,25 @@ To run it:
     stet run      # serves it at http://127.0.0.1:8080
     stet prove    # proves the rules
     stet test     # takes a few minutes, since it draws in software
+
+## Digging and painting
+
+Both tools only look, and both work while the wheel is paused. Neither is kept over a reload. A cell counts as 10 cm.
+
+**Dig.** A drag lays a straight trench from A, at the press, to B, at the release, cut short at 6 m. A tap, U or a drag under 1 m lays one of 3 m from left to right, centered on the press. A pinch lays none. A new trench replaces the old, and "Fill in" or Escape removes it. It stays on its ground, and may cross the field's sides.
+
+A panel shows the cut, with A at the left, and trails the field by a quarter of a second at most.
+
+- It has the stone of each stony cell that the line crosses, with its lichen and its paint.
+- The surface shows the domes, and leans as the ground does from A to B. Neither is to scale.
+- Frozen ground takes up the frost's share of the soil's depth. It grows down from the surface in the cold. In the warmth it thaws from the surface, and its bottom stays where the winter left it.
+- The ice is as thick as each cell's heave, so some of it outlasts the frost.
+- Soil is shown as damp if it has enough water to heave, and otherwise as dry.
+- The words give the mean frost of the stony cells that are crossed, and of the others, to the nearest percent. Each cell counts once, however little of it is crossed.
+
+**Paint.** Each stone whose cell's center comes within 30 cm of the pointer gets a dab, all along a drag. There's paint for 300. They're painted in the order that the pointer reaches them, and nearest first among those that it reaches together. "Wash off" or W removes all paint and trails.
+
+An arrow runs from where a stone was painted to where it lies, by the shortest way. Only the frost lengthens it. If Scatter, Sweep or Jumble moves the stone, its trail starts afresh where it lands. The words count the stones that lie away from their trail's start, and give the longest trail to the nearest 10 cm.
 
 ## Its rules
 
