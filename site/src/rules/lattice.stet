@@ -38,9 +38,12 @@ pub fn center_of(cell: Cell) -> Vec2 {
   vec2(F32(2 * cell % cells_in_two_rows) / 2, F32(cell) / size.x * row_height)
 }
 
+// It's a whole number along the middle of a row.
+pub fn row_at(place: Vec2) -> F32 { place.y / row_height - place.x / size.x }
+
 // The cell under a place, which may be beyond the field's sides.
 pub fn cell_at(place: Vec2) -> Cell {
-  row = round(place.y / row_height - place.x / size.x)
+  row = round(row_at(place))
   round(row * size.x + place.x).to_int_clamped().floor_mod(cell_count)
 }
 
