@@ -1,32 +1,39 @@
 // The rules run as Wasm, where they're many times faster than in JavaScript. The field stays there,
 // and the page reaches it through these functions.
 import shading { Vec2 }
+import ./rules/cut { Cut }
 import ./rules/field { Field }
 import ./rules/ground { Setting }
+import ./rules/lattice { cell_count }
 import ./rules/laws
-import ./rules/plot { full }
+import ./rules/plot { Level, full }
 import ./rules/seasons { ticks_in_year }
 import ./rules/stones { Stone }
 import ./rules/tools { Tool }
+import ./rules/trench { Trench }
 
-pub unique type Engine { field: Field }
+// `winter_frosts` is each cell's frost at the end of the last winter. The field has no use for
+// that, but a cut needs it to show how much has thawed.
+pub unique type Engine { field: Field, winter_frosts: List<Level> = List.filled(cell_count, 0) }
+  where winter_frosts.size == cell_count
 
 // A visitor arrives in summer, at a field that the frost has already worked on.
 pub const first_tick = 14 * ticks_in_year + 70
 
-pub fn first_field() -> Field {
-  var young = Field(8)
+export fn Engine.new() -> Engine {
+  var young = Engine { field: Field(8) }
   for _ in 0..first_tick { young.step(Setting {}) }
   young
 }
 
-export fn Engine.new() -> Engine { Engine { field: first_field() } }
+pub fn first_field() -> Field { Engine().field }
 
 export fn Engine.step(edit self, setting: Setting) {
   claim never panics
   claim laws.is_lawful_tick(old @field, @field)
 
   @field.step(setting)
+  if @field.tick == 48 { @winter_frosts = @field.plots.map(plot => plot.frost) }
 }
 
 export fn Engine.use(edit self, tool: Tool, hand: Vec2) {
@@ -47,6 +54,13 @@ export fn Engine.stones(self) -> List<Stone> {
   claim result == @field.stones.all
 
   @field.stones.all
+}
+
+export fn Engine.cut(self, trench: Trench) -> Cut {
+  claim result.trench == trench
+  claim every core in result.cores { cut.shows_its_cell(core, @field) }
+
+  Cut(trench, @field, @winter_frosts)
 }
 
 // Each cell's levels, from 0 to 1. Lists of numbers are much quicker to hand over than records.
