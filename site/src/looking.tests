@@ -34,13 +34,23 @@ pub fn look(tab: BrowserTab) {
 
 pub fn pixel_of(place: Vec2) -> Vec2 { (place - middle) * pixels_in_cell + window_size / 2 }
 
+pub fn field_canvas() -> Text { css("main > canvas") }
+
+// It takes no time, so it all comes in one frame.
+pub fn drag_between(tab: BrowserTab, from: Vec2, to: Vec2) {
+  tab.point_at(field_canvas(), F64(pixel_of(from).x), F64(pixel_of(from).y))
+  tab.pointer_down()
+  tab.point_at(field_canvas(), F64(pixel_of(to).x), F64(pixel_of(to).y))
+  tab.pointer_up()
+}
+
 pub fn is_in_view(place: Vec2) -> Bool {
   (pixel_of(place) / window_size - 0.5).max_abs_component() < 0.45
 }
 
 pub fn colors_at(tab: BrowserTab, places: [Vec2]) -> List<TestColor> {
   pixels = places.filter(is_in_view).map(pixel_of)
-  pixels.map(pixel => tab.color_at(css("canvas"), F64(pixel.x), F64(pixel.y)))
+  pixels.map(pixel => tab.color_at(field_canvas(), F64(pixel.x), F64(pixel.y)))
 }
 
 // The mean color of about `most` of these places, from all over the view.

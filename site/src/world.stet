@@ -1,5 +1,6 @@
 // The field, kept in step with the controls.
 import ./controls/calendar
+import ./controls/dig
 import ./controls/hand
 import ./controls/land
 import ./controls/viewport { camera }
@@ -23,6 +24,8 @@ pub fn outlook() -> Outlook {
     phase: F32(calendar.wheel.phase()),
     years_a_second: F32(calendar.wheel.speed),
     rain: F32(land.setting.rain) / 100,
+    trench: dig.trench,
+    draft: hand.draft(),
   }
 }
 
@@ -30,7 +33,7 @@ fn cursor_now() -> Cursor? {
   pointer = try hand.pointer
   Cursor {
     place: camera().place_at(pointer.point),
-    tool: hand.tool,
+    gear: hand.gear,
     is_pressed: pointer.is_pressed,
   }
 }
@@ -50,17 +53,18 @@ fn World.jumble_if_asked(edit self) -> Bool {
 }
 
 fn World.use_tap(edit self) -> Bool {
-  point = hand.take_tap() else return false
-  for _ in 0..uses_in_tap { @engine.use(hand.tool, camera().place_at(point)) }
+  (tool, point) = hand.take_tap() else return false
+  for _ in 0..uses_in_tap { @engine.use(tool, camera().place_at(point)) }
   true
 }
 
 fn World.use_held_tool(edit self, seconds: F64) -> Bool {
   held = cursor_now() else return false
+  :tool(tool) = held.gear else return false
   if not held.is_pressed { return false }
   @uses_due += seconds * uses_a_second
   uses = @uses_due.to_int_clamped()
-  for _ in 0..uses { @engine.use(held.tool, held.place) }
+  for _ in 0..uses { @engine.use(tool, held.place) }
   @uses_due -= F64(uses)
   uses > 0
 }

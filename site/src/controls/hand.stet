@@ -1,23 +1,30 @@
 // The tool that's chosen, and where the pointer is on the field.
 import icons { Icon }
 import shading { Vec2 }
+import ../rules/gear { Gear }
 import ../rules/tools { Tool }
+import ../rules/trench { Trench }
+import ./dig
 
 // `point` runs from (0, 0) to (1, 1) across the window.
 pub data Pointer { point: Vec2, is_pressed: Bool }
 
-pub var tool = Tool.scatter
+// The ground that a pointer came down on, and the ground that it's over now.
+data Drag { pointer_id: Int, start: Vec2, end: Vec2 }
+
+pub var gear = Gear.tool(:scatter)
 pub var pointer: Pointer? = none
+var drag: Drag? = none
 
 // A quick tap may be over before the next frame, so these wait here for it.
-var tap: Vec2? = none
+var tap: (Tool, Vec2)? = none
 var wants_jumble = false
 
-pub fn take_tap() -> Vec2? { @tap.take() }
+pub fn take_tap() -> (Tool, Vec2)? { @tap.take() }
 
 pub fn take_jumble() -> Bool { replace(edit @wants_jumble, false) }
 
-pub fn choose(chosen: Tool) { @tool = chosen }
+pub fn choose(chosen: Gear) { @gear = chosen }
 
 pub fn jumble() { @wants_jumble = true }
 
@@ -27,7 +34,7 @@ pub fn move_to(point: Vec2) {
 
 pub fn press() {
   here = @pointer else return
-  if not here.is_pressed { @tap = here.point }
+  if not here.is_pressed and @gear is :tool(tool) { @tap = (tool, here.point) }
   @pointer = Pointer { ..here, is_pressed: true }
 }
 
@@ -36,23 +43,50 @@ pub fn aim_at(point: Vec2) {
   if @pointer?.is_pressed != true { move_to(point) }
 }
 
-pub fn tap_at(point: Vec2) {
+// `place` is the ground at that point.
+pub fn tap_at(point: Vec2, place: Vec2) {
   aim_at(point)
-  @tap = point
+  match @gear {
+    :tool(tool) => @tap = (tool, point)
+    :dig => dig.lay(place, place)
+  }
 }
 
-pub fn leave() { @pointer = none }
+pub fn start_drag(pointer_id: Int, place: Vec2) {
+  @drag = Drag { pointer_id, start: place, end: place }
+}
+
+pub fn drag_to(pointer_id: Int, place: Vec2) {
+  if edit @drag is some(drag) and drag.pointer_id == pointer_id { drag.end = place }
+}
+
+pub fn end_drag(pointer_id: Int, place: Vec2) {
+  ended = @drag else return
+  if ended.pointer_id == pointer_id and @gear == :dig { dig.lay(ended.start, place) }
+}
+
+// The trench that the drag would lay if it ended now.
+pub fn draft() -> Trench? {
+  if @gear != :dig or @pointer?.is_pressed != true { return none }
+  @drag.map(drag => Trench(drag.start, drag.end))
+}
+
+// A drag that hasn't ended comes to nothing.
+pub fn leave() { (@pointer, @drag) = (none, none) }
 
 pub view Tools() {
   <div class="tools bar" role="group" aria-label="Tools">
-    <ToolButton which={:scatter} tip="Throw stones here from elsewhere in the field">
+    <ToolButton which={:tool(:scatter)} tip="Throw stones here from elsewhere in the field">
       <Icon name={icons.grip}/>
     </ToolButton>
-    <ToolButton which={:sweep} tip="Push the stones aside">
+    <ToolButton which={:tool(:sweep)} tip="Push the stones aside">
       <Icon name={icons.paintbrush}/>
     </ToolButton>
-    <ToolButton which={:water} tip="Soak the ground, and the frost will heave it">
+    <ToolButton which={:tool(:water)} tip="Soak the ground, and the frost will heave it">
       <Icon name={icons.droplets}/>
+    </ToolButton>
+    <ToolButton which={:dig} tip="Drag a trench, to see the frost from the side">
+      <Icon name={icons.shovel}/>
     </ToolButton>
     <button data-tip="Mix up the whole field, and watch it sort itself" on.click={jumble()}>
       <Icon name={icons.shuffle}/>"Jumble"
@@ -60,9 +94,9 @@ pub view Tools() {
   </div>
 }
 
-view ToolButton(which: Tool, tip: Str, children: view()) {
-  <button data-tip={tip} aria-pressed={@tool == which} on.click={choose(which)}>
+view ToolButton(which: Gear, tip: Str, children: view()) {
+  <button data-tip={tip} aria-pressed={@gear == which} on.click={choose(which)}>
     children()
-    {which.label}
+    {which.label()}
   </button>
 }

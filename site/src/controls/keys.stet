@@ -1,14 +1,16 @@
 // The keyboard's shortcuts, which also stand in for all that the pointer does.
 import widgets/shortcuts { Command, Listener }
-import ../rules/tools { Tool }
+import ../rules/gear { Gear }
 import ./calendar
+import ./dig
 import ./hand
 import ./land
 import ./viewport
 
 pub type Action =
-  | choose(Tool)
+  | choose(Gear)
   | use_tool
+  | fill_in
   | jumble
   | pause
   | spin
@@ -17,10 +19,12 @@ pub type Action =
   | zoom(steps: Int)
 
 pub const commands: List<Command<Action>> = [
-  Command { id: Action.choose(:scatter), label: "Choose Scatter", keys: "1" },
-  Command { id: Action.choose(:sweep), label: "Choose Sweep", keys: "2" },
-  Command { id: Action.choose(:water), label: "Choose Water", keys: "3" },
+  Command { id: Action.choose(:tool(:scatter)), label: "Choose Scatter", keys: "1" },
+  Command { id: Action.choose(:tool(:sweep)), label: "Choose Sweep", keys: "2" },
+  Command { id: Action.choose(:tool(:water)), label: "Choose Water", keys: "3" },
+  Command { id: Action.choose(:dig), label: "Choose Dig", keys: "4" },
   Command { id: Action.use_tool, label: "Use the tool in the middle of the view", keys: "u" },
+  Command { id: Action.fill_in, label: "Fill in the trench", keys: "escape" },
   Command { id: Action.jumble, label: "Jumble the field", keys: "j" },
   Command { id: Action.spin, label: "Spin the wheel", keys: "s" },
   Command { id: Action.pause, label: "Pause or play", keys: "p" },
@@ -41,8 +45,11 @@ var listener = Listener()
 pub fn press(event: KeyEvent) {
   action = @listener.press(event, commands) else return
   match action {
-    :choose(tool) => hand.choose(tool)
-    :use_tool => hand.tap_at(viewport.middle)
+    :choose(gear) => hand.choose(gear)
+    :use_tool => hand.tap_at(viewport.middle, viewport.camera().place_at(viewport.middle))
+    // A long press that closed the dialog goes on repeating here.
+    :fill_in if event.repeat => return
+    :fill_in => dig.fill_in()
     :jumble => hand.jumble()
     :pause if event.repeat => return
     :pause => calendar.pause_or_play()

@@ -50,5 +50,11 @@ pub fn cell_at(place: Vec2) -> Cell {
 // The shortest way from one place to another, which may cross the field's sides.
 pub fn way(from: Vec2, to: Vec2) -> Vec2 { wrapped(to - from + size / 2) - size / 2 }
 
+// The four repeats of a place that surround another. Any other is a whole field or more from there.
+pub fn repeats_around(center: Vec2, place: Vec2) -> [Vec2; 4] {
+  last = center + wrapped(place - center)
+  [last - size, last - vec2(size.x, 0), last - vec2(0, size.y), last]
+}
+
 // The same place, between the field's sides.
 pub fn wrapped(place: Vec2) -> Vec2 { vec2(modulo(place.x, size.x), modulo(place.y, size.y)) }

@@ -24,6 +24,11 @@ pub fn Camera.view(self) -> Camera2d {
 // Of all the repeats of a place, the one that's nearest to the middle of the view.
 pub fn Camera.nearest(self, place: Vec2) -> Vec2 { @center + lattice.way(@center, place) }
 
+// Something long may show at two sides of the view, so it's drawn at each of these.
+pub fn Camera.repeats(self, place: Vec2) -> [Vec2; 4] { lattice.repeats_around(@center, place) }
+
+pub fn Camera.cells_in_pixel(self) -> F32 { @view().size.y / @window.y }
+
 // A tilted field is shown in slight perspective, with its downhill side farther away. This is the
 // point of the flat view that's seen at a point of the window. Both run from (0, 0) to (1, 1).
 pub fn Camera.seen_at(self, point: Vec2) -> Vec2 {

@@ -2,13 +2,13 @@
 import gpu
 import graphics { RenderPass }
 import shading { Quad, Rgba, Vec2, abs, rgb, sin, smoothstep }
-import ../rules/tools { Tool }
+import ../rules/gear { Gear }
 import ./sky { Sky }
 
-pub data Cursor { place: Vec2, tool: Tool, is_pressed: Bool }
+pub data Cursor { place: Vec2, gear: Gear, is_pressed: Bool }
 
 pub fn Cursor.draw(self, edit pass: RenderPass, sky: Sky) {
-  (reach, is_pouring) = (@tool.reach, @is_pressed and @tool == :water)
+  (reach, is_pouring) = (@gear.reach(), @is_pressed and @gear == :tool(:water))
   pass.draw_quads(
     gpu.Buffer.of([@place]),
     :alpha,

@@ -5,6 +5,7 @@ import gpu
 import graphics { Frame }
 import shading { Rgb, black, exp, mix, smoothstep, transparent }
 import ../engine { Engine }
+import ../rules/trench { Trench }
 import ./camera { Camera }
 import ./cursor { Cursor }
 import ./flowers { Flower }
@@ -14,11 +15,20 @@ import ./rocks { Rocks }
 import ./sky { Sky }
 import ./soil
 import ./terrain { Terrain }
+import ./trench_look
 import ./weather { Weather }
 
 // What the controls say about a frame. `phase` is the time of year and `rain` is the slider, both
-// from 0 to 1.
-pub data Outlook { camera: Camera, cursor: Cursor?, phase: F32, years_a_second: F32, rain: F32 }
+// from 0 to 1. `draft` is the trench that a drag would lay if it ended now.
+pub data Outlook {
+  camera: Camera,
+  cursor: Cursor?,
+  phase: F32,
+  years_a_second: F32,
+  rain: F32,
+  trench: Trench? = none,
+  draft: Trench? = none,
+}
 
 // `blur` goes from 0 to 1 as the years fly by too fast to show each season.
 pub type Scene {
@@ -68,6 +78,8 @@ pub fn Scene.draw(self, canvas: HTMLCanvasElement, outlook: Outlook) {
     @rocks.draw(edit pass, camera, sky)
     fox_look.draw(@fox, edit pass, camera, sky)
     @weather.draw(edit pass, camera, sky, outlook.rain)
+    if outlook.trench is some(trench) { trench_look.draw(trench, edit pass, camera, 1) }
+    if outlook.draft is some(draft) { trench_look.draw(draft, edit pass, camera, 0.5) }
     if outlook.cursor is some(shown) { shown.draw(edit pass, sky) }
   })
 

@@ -1,0 +1,98 @@
+// Digging, as a visitor does it.
+import shading { Vec2, vec2 }
+import test_tabs { BrowserTab, TestColor, css, wait }
+import ./looking {
+  colors_at, drag_between, field_canvas, look, middle, open_field, pixel_of, zoom_in, zoomed,
+}
+
+with test_tabs
+
+fn open_with_spade() -> BrowserTab {
+  tab = open_field()
+  for key in ["p", "4"] { tab.press(key) }
+  tab
+}
+
+fn is_chalk(color: TestColor) -> Bool { min(min(color.r, color.g), color.b) > 235 }
+
+// Whether the trench's line runs between two places, and is thin.
+fn has_line(tab: BrowserTab, a: Vec2, b: Vec2) -> Bool {
+  places = List.filled_by(10, k => a.mix(b, (F32(k) + 0.5) / 10))
+  aside = (b - a).normalize_or_zero().rotate(vec2(0, 1))
+  colors_at(tab, places).all(is_chalk)
+    and colors_at(tab, places.map(place => place + aside)).count(is_chalk) < 3
+}
+
+// The letter on the peg beyond one end of a line. Only B has ink at its top left.
+fn letter_beyond(tab: BrowserTab, end: Vec2, other_end: Vec2) -> Str {
+  peg = pixel_of(end) + (end - other_end).normalize_or_zero() * 10
+  [rim, corner] = [vec2(-7, -2), vec2(-2.6, -4.6)].map(offset => {
+    tab.color_at(field_canvas(), F64(peg.x + offset.x), F64(peg.y + offset.y))
+  }) else panic("there are two")
+
+  if rim.r < 200 or rim.b > 120 { "no peg" } else if corner.r < 170 { "B" } else { "A" }
+}
+
+fn has_trench(tab: BrowserTab, a: Vec2, b: Vec2) -> Bool {
+  has_line(tab, a, b) and letter_beyond(tab, a, b) == "A" and letter_beyond(tab, b, a) == "B"
+}
+
+const half_of_usual = vec2(15, 0)
+
+test "U lays 3 m across the middle, a drag replaces that, and Escape fills it in" {
+  set_time_limit(10m)
+  tab = open_with_spade()
+  tab.press("u")
+  look(tab)
+  expect has_trench(tab, middle - half_of_usual, middle + half_of_usual)
+
+  // This drag is 10 m long.
+  drag_between(tab, vec2(126, 58), vec2(30, 30))
+  look(tab)
+  expect has_trench(tab, vec2(126, 58), vec2(68.4, 41.2))
+  expect not has_line(tab, middle - half_of_usual, middle + half_of_usual)
+
+  tab.press("escape")
+  look(tab)
+  expect not has_line(tab, vec2(126, 58), vec2(68.4, 41.2))
+}
+
+test "a finger digs from where it came down, and a pinch or an interrupted touch digs nothing" {
+  set_time_limit(10m)
+  (tab, a, b) = (open_with_spade(), vec2(60, 60), vec2(90, 70))
+  tab.finger_down(field_canvas(), F64(pixel_of(a).x), F64(pixel_of(a).y))
+  tab.finger_move(field_canvas(), F64(pixel_of(b).x), F64(pixel_of(b).y))
+  tab.finger_up()
+
+  tab.finger_down(field_canvas(), 200.0, 200.0)
+  wait(500ms)
+  tab.finger_down(field_canvas(), 300.0, 200.0, finger: 2)
+  for x in [340.0, 300.0] { tab.finger_move(field_canvas(), x, 200.0, finger: 2) }
+  tab.finger_up(finger: 2)
+  tab.finger_up()
+
+  tab.finger_down(field_canvas(), 200.0, 200.0)
+  wait(500ms)
+  tab.cancel_touch()
+  look(tab)
+  expect has_trench(tab, a, b)
+}
+
+test "a trench stays on its ground through a pan, a zoom and a jumble" {
+  set_time_limit(10m)
+  (tab, a, b) = (open_with_spade(), vec2(70, 60), vec2(100, 55))
+  drag_between(tab, a, b)
+  for key in ["shift+right", "shift+right", "j"] { tab.press(key) }
+  zoom = zoom_in(tab, 2)
+  look(tab)
+  expect has_trench(tab, zoomed(a - vec2(8, 0), zoom), zoomed(b - vec2(8, 0), zoom))
+}
+
+test "a trench that goes off one side of the view shows where it comes back at the other" {
+  set_time_limit(10m)
+  tab = open_with_spade()
+  drag_between(tab, vec2(50, 55), vec2(110, 55))
+  for _ in 0..20 { tab.press("shift+right") }
+  look(tab)
+  expect has_line(tab, vec2(18, 55), vec2(30, 55)) and has_line(tab, vec2(130.5, 55), vec2(142, 55))
+}
