@@ -16,7 +16,7 @@ canvas { position: fixed; inset: 0; width: 100%; height: 100%; touch-action: non
   position: fixed;
   inset: clamp(8px, 2.5vmin, 20px);
   display: grid;
-  grid-template: "title title title" 1fr "land tools calendar" auto / auto 1fr auto;
+  grid-template: "top top top" minmax(0, 1fr) "land tools calendar" auto / auto 1fr auto;
   align-items: end;
   gap: 8px;
   color: var(--foreground);
@@ -25,8 +25,9 @@ canvas { position: fixed; inset: 0; width: 100%; height: 100%; touch-action: non
   user-select: none;
 }
 
+.top { grid-area: top; align-self: stretch; display: flex; justify-content: space-between; align-items: start; gap: 8px; }
 .controls section { display: grid; justify-items: center; gap: 8px; }
-.dial, .bar, .notice { background: var(--glass); box-shadow: var(--raised); pointer-events: auto; }
+.dial, .bar, .cut, .notice { background: var(--glass); box-shadow: var(--raised); pointer-events: auto; }
 
 .dial {
   position: relative;
@@ -44,9 +45,15 @@ canvas { position: fixed; inset: 0; width: 100%; height: 100%; touch-action: non
 .bar button { padding-inline: 12px; border: 0; border-radius: 99px; background: none; box-shadow: none; }
 .bar button:hover { background: rgb(255 255 255 / 0.12); }
 .bar button[aria-pressed="true"] { background: #e8b04a; color: #141a1c; }
+.controls button.pill { flex: none; min-height: 30px; height: 30px; padding: 0 12px; border: 0; border-radius: 99px; background: rgb(255 255 255 / 0.14); font-size: inherit; }
+.controls button.pill:hover { background: rgb(255 255 255 / 0.24); }
 
 .notice { position: fixed; top: 40%; left: 50%; translate: -50%; padding: 1em 1.5em; border-radius: 12px; color: white; }
 
-@media (width < 620px) {
-  .controls { grid-template: "title title title" 1fr "land . calendar" auto "tools tools tools" auto / auto 1fr auto; }
+@media (width < 540px), (width < 720px) and (height >= 480px) {
+  .top { flex-direction: column; justify-content: start; }
+}
+
+@media (width < 560px) {
+  .controls { grid-template: "top top top" minmax(0, 1fr) "land . calendar" auto "tools tools tools" auto / auto 1fr auto; }
 }

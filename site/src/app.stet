@@ -5,6 +5,7 @@ import graphics
 import site
 import widgets/tooltips { Tooltips }
 import ./controls/calendar { Calendar }
+import ./controls/dig { CutPanel }
 import ./controls/hand { Tools }
 import ./controls/keys
 import ./controls/land { Land }
@@ -68,7 +69,10 @@ view Page() {
   <main class="dark" on.keydown={keys.press(event)}>
     <Viewport/>
     <div class="controls">
-      <Title/>
+      <div class="top">
+        <Title/>
+        <CutPanel/>
+      </div>
       <Land/>
       <Tools/>
       <Calendar/>

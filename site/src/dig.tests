@@ -1,9 +1,11 @@
 // Digging, as a visitor does it.
 import shading { Vec2, vec2 }
-import test_tabs { BrowserTab, TestColor, css, wait }
+import test_tabs { BrowserTab, TestColor, css, open_tab, role, wait }
 import ./looking {
-  colors_at, drag_between, field_canvas, look, middle, open_field, pixel_of, zoom_in, zoomed,
+  colors_at, drag_between, field_after, field_canvas, look, middle, open_field, pixel_of, zoom_in,
+  zoomed,
 }
+import ./rules/lattice { cell_at }
 
 with test_tabs
 
@@ -95,4 +97,85 @@ test "a trench that goes off one side of the view shows where it comes back at t
   for _ in 0..20 { tab.press("shift+right") }
   look(tab)
   expect has_line(tab, vec2(18, 55), vec2(30, 55)) and has_line(tab, vec2(130.5, 55), vec2(142, 55))
+}
+
+fn words_on(tab: BrowserTab) -> List<Text> { tab.texts(css(".cut header :is(strong, p)")) }
+
+test "the words follow the frost, and speak only of soil once the stones are swept away" {
+  set_time_limit(10m)
+  tab = open_with_spade()
+  tab.press("u")
+  wait(250ms)
+  expect words_on(tab) == ["3 m", "Frozen: 0% under stones, 3% in soil"]
+  tab.press("p")
+  wait(9500ms)
+  tab.press("p")
+  expect words_on(tab) == ["3 m", "Frozen: 70% under stones, 26% in soil"]
+
+  // Each sweep is just to one side of the line, so that it pushes stones off it and not along it.
+  tab.press("2")
+  for x in -16..=16 by 2 {
+    drag_between(tab, middle + vec2(F32(x), 2), middle + vec2(F32(x), 2))
+    wait(250ms)
+  }
+
+  crossed = Set.of(List.filled_by(601, k => cell_at(middle + vec2(F32(k - 300) / 20, 0))))
+  var plots = field_after(38).plots, frost = 0.0
+  for cell in crossed { frost += F64(plots[cell].frost) / 100 / F64(crossed.size) }
+  expect words_on(tab) == ["3 m", "Frozen: {frost.to_fixed(0)}% in soil"]
+  tab.click("Fill in")
+  expect tab.count(css(".cut")) == 0
+}
+
+test "Escape closes the dialog first, even if it's held, and a reload forgets the trench" {
+  tab = open_tab("/")
+  tab.click("Dig")
+  tab.press("u")
+  tab.click("How it works")
+  tab.key_down("escape")
+  tab.key_repeat("escape")
+  tab.key_up("escape")
+  expect tab.count(css("dialog")) == 0 and tab.is_visible("Fill in")
+  tab.press("escape")
+  expect not tab.is_visible("Fill in")
+
+  tab.press("u")
+  expect tab.is_visible("Fill in")
+  tab.reload()
+  expect not tab.is_visible("Fill in")
+}
+
+test "Escape hides a tooltip first, and works while the slider has the focus" {
+  tab = open_tab("/")
+  for key in ["4", "u"] { tab.press(key) }
+  tab.hover("Dig")
+  wait(1s)
+  expect tab.count(role(:tooltip)) == 1
+  tab.press("escape")
+  expect tab.count(role(:tooltip)) == 0 and tab.is_visible("Fill in")
+  tab.click("Rain")
+  tab.press("escape")
+  expect tab.is_focused("Rain") and not tab.is_visible("Fill in")
+}
+
+test "the panel covers at most a third of a phone either way up, and hides no control" {
+  set_time_limit(10m)
+  tab = open_field(is_phone: each(true, false))
+  for key in ["4", "u"] { tab.press(key) }
+  wait(9500ms)
+  for (width, height) in [
+    (320, 568), (360, 700), (430, 930), (568, 320), (640, 340), (667, 375), (844, 390), (932, 430),
+    (600, 500), (768, 1024), (950, 800),
+  ] {
+    tab.resize(width, height)
+    panel = tab.bounding_box(css(".cut"))
+    expect panel.width * panel.height <= F64(width * height) / 3 and panel.height > 120
+    expect not tab.overflows_horizontally(css(".cut, .cut > *"))
+    boxes = tab.bounding_boxes(css(".dial, .bar, .cut"))
+    for index, box in boxes {
+      expect box.x >= 0 and box.x + box.width <= F64(width)
+      expect box.y >= 0 and box.y + box.height <= F64(height)
+      expect not boxes[..index].any(other => other.overlaps(box))
+    }
+  }
 }

@@ -15,8 +15,9 @@ pub const middle = vec2(80.25, 50.23)
 const window_size = vec2(640, 400)
 const pixels_in_cell: F32 = 400 / 88.46
 
-pub fn open_field() -> BrowserTab {
+pub fn open_field(is_phone: Bool = false) -> BrowserTab {
   tab = open_blank_tab()
+  if is_phone { tab.add_touch_screen() }
   tab.add_gpu()
   tab.resize(640, 400)
   tab.set_frame_rate(4)

@@ -40,7 +40,12 @@ fn cursor_now() -> Cursor? {
 
 // Returns whether the field has changed, as the methods below do.
 pub fn World.advance(edit self, seconds: F64) -> Bool {
-  @jumble_if_asked() | @use_tap() | @use_held_tool(seconds) | @pass_time(seconds)
+  has_changed = @jumble_if_asked() | @use_tap() | @use_held_tool(seconds) | @pass_time(seconds)
+  if dig.trench is some(trench) and (has_changed or dig.latest_cut?.trench != trench) {
+    dig.show(@engine.cut(trench))
+  }
+
+  has_changed
 }
 
 fn World.jumble_if_asked(edit self) -> Bool {

@@ -1,9 +1,29 @@
-// The trench that's open.
+// The trench that's open, and the panel that shows its cut.
 import shading { Vec2 }
+import ../rules/cut { Cut }
 import ../rules/trench { Trench }
 
 pub var trench: Trench? = none
 
+// It catches up with a new trench in the next frame.
+pub var latest_cut: Cut? = none
+
 pub fn lay(press: Vec2, release: Vec2) { @trench = Trench(press, release) }
 
-pub fn fill_in() { @trench = none }
+pub fn show(cut: Cut) { @latest_cut = cut }
+
+pub fn fill_in() { (@trench, @latest_cut) = (none, none) }
+
+pub view CutPanel() {
+  if @trench is not none {
+    <aside class="cut" aria-label="Trench">
+      <header>
+        if @latest_cut is some(shown) {
+          <strong>{shown.describe_length()}</strong>
+          <p>{shown.describe_frost()}</p>
+        }
+        <button class="pill" on.click={fill_in()}>"Fill in"</button>
+      </header>
+    </aside>
+  }
+}

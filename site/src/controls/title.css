@@ -1,4 +1,4 @@
-.title { grid-area: title; place-self: start; gap: 6px; padding: 8px 6px 8px 18px; border-radius: 18px; }
+.title { flex: none; max-width: 100%; gap: 6px; padding: 8px 6px 8px 18px; border-radius: 18px; }
 .title small { color: var(--muted-foreground); }
 h1 { margin: 0; font-size: 1.25rem; font-weight: normal; }
 .about { pointer-events: auto; }
