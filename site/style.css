@@ -9,7 +9,7 @@
 }
 
 html, body { height: 100%; overflow: hidden; background: #18211c; }
-canvas { position: fixed; inset: 0; width: 100%; height: 100%; touch-action: none; }
+main > canvas { position: fixed; inset: 0; width: 100%; height: 100%; touch-action: none; }
 
 /* The controls float over the field, and the gaps between them let the pointer through. */
 .controls {

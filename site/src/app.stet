@@ -62,6 +62,10 @@ fn show(edit world: World, canvas: HTMLCanvasElement) {
     scene.step(F32(seconds), outlook())
     graphics.resize_to_display(canvas, most_pixels: 2_500_000)
     scene.draw(canvas, outlook())
+    if dig.trench is not none and dig.canvas is some(panel) {
+      graphics.resize_to_display(panel, most_pixels: 600_000)
+      scene.draw_cut(panel, outlook())
+    }
   }
 }
 

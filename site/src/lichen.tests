@@ -8,12 +8,12 @@ import ./scene/rocks { color_for, open_tops }
 
 with test_tabs
 
-fn vividness(color: TestColor) -> Int {
+pub fn vividness(color: TestColor) -> Int {
   max(max(color.r, color.g), color.b) - min(min(color.r, color.g), color.b)
 }
 
 // What a visitor would call it, in summer. The gaps between the hues have no name.
-fn name_of(color: TestColor) -> Text {
+pub fn name_of(color: TestColor) -> Text {
   (red, green) = (color.r - color.b, color.g - color.b)
   if vividness(color) < 36 { return "bare" }
   if green > 0 and red * 100 < green * 80 { return "green" }

@@ -24,7 +24,7 @@ pub fn outlook() -> Outlook {
     phase: F32(calendar.wheel.phase()),
     years_a_second: F32(calendar.wheel.speed),
     rain: F32(land.setting.rain) / 100,
-    trench: dig.trench,
+    cut: dig.latest_cut,
     draft: hand.draft(),
   }
 }

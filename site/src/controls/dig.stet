@@ -1,8 +1,10 @@
 // The trench that's open, and the panel that shows its cut.
+import browser
 import shading { Vec2 }
 import ../rules/cut { Cut }
 import ../rules/trench { Trench }
 
+pub var canvas: HTMLCanvasElement? = none
 pub var trench: Trench? = none
 
 // It catches up with a new trench in the next frame.
@@ -24,6 +26,22 @@ pub view CutPanel() {
         }
         <button class="pill" on.click={fill_in()}>"Fill in"</button>
       </header>
+      <div class="picture">
+        <canvas
+          role="img"
+          aria-label="The ground from the side, with A at the left and B at the right."
+          on.mount={@canvas = element}
+        ></canvas>
+        <b>"A"</b>
+        <b>"B"</b>
+      </div>
+      <ul aria-label="Key">
+        <li class="stone">"Stone"</li>
+        <li class="frozen">"Frozen"</li>
+        <li class="ice">"Ice"</li>
+        <li class="damp">"Damp soil"</li>
+        <li class="dry">"Dry soil"</li>
+      </ul>
     </aside>
   }
 }

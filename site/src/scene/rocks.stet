@@ -6,8 +6,9 @@ import shading {
   Quad, Rgb, Rgba, Vec2, Vec3, direction, exp, mix, noise, random, rgb, saturate, smoothstep, vec2,
   white,
 }
+import ../rules/cut { CutStone }
 import ../rules/lattice
-import ../rules/stones { Stone, full_lichen }
+import ../rules/stones { Stone, full_lichen, stone_count }
 import ./camera { Camera }
 import ./lichen { Hue, hue_of }
 import ./sky { Sky }
@@ -23,17 +24,20 @@ pub type Rocks { shown: gpu.Buffer<Rock>, goals: gpu.Buffer<Goal> }
 
 pub fn Rocks.new(stones: [Stone]) -> Rocks {
   goals = stones.map(goal_of)
-  shown = List.filled_by(goals.size, id => Rock {
-    place: goals[id].place + offset_of(random(id)),
-    lichen: goals[id].lichen,
-    hue: goals[id].hue,
+  shown = List.filled_by(goals.size, id => Rock(id, goals[id], goals.size))
+  Rocks { shown: gpu.Buffer.of(shown), goals: gpu.Buffer.of(goals) }
+}
+
+fn Rock.new(id: Int, goal: Goal, count: Int) -> Rock {
+  Rock {
+    place: goal.place + offset_of(random(id)),
+    lichen: goal.lichen,
+    hue: goal.hue,
     kind: random(id),
     // Later rocks cover earlier ones, so the largest come last.
-    radius: 0.5 + F32(id) / F32(goals.size) * 0.2 + (F32(id) / F32(goals.size)).powi(14) * 0.35,
+    radius: 0.5 + F32(id) / F32(count) * 0.2 + (F32(id) / F32(count)).powi(14) * 0.35,
     turn: F32(id % 44),
-  })
-
-  Rocks { shown: gpu.Buffer.of(shown), goals: gpu.Buffer.of(goals) }
+  }
 }
 
 fn goal_of(stone: Stone) -> Goal {
@@ -76,6 +80,29 @@ pub fn Rocks.draw(self, edit pass: RenderPass, camera: Camera, sky: Sky) {
     :alpha,
     rock => Quad.square(camera.nearest(rock.place), rock.radius * (1.4 + rock.lift * 0.3)),
     (pixel, rock) => rock.color_at((pixel.uv * 2 - 1) * 1.4, pixel.position_2d(), sky),
+  )
+}
+
+// Each stone comes with the pixel at its middle, and a cell is `scale` pixels wide. The light is a
+// summer's all year, so that the lichen is plain to see.
+pub fn draw_in_cut(stones: [(CutStone, Vec2)], edit pass: RenderPass, scale: F32) {
+  shown = gpu.Buffer.of(stones.map(((stone, place)) => {
+    rock = Rock(stone.id, goal_of(Stone { cell: 0, lichen: stone.lichen }), stone_count)
+    Rock { ..rock, place, radius: (0.45 + rock.radius * 0.35) * scale }
+  }))
+
+  summer = Sky(0.8, 0, 0, 1)
+  pass.draw_quads(
+    shown,
+    :multiply,
+    rock => Quad.square(rock.place + vec2(0.1, 0.25) * rock.radius, rock.radius * 1.4),
+    (pixel, _) => shadow(pixel.uv * 2 - 1, 0.8),
+  )
+  pass.draw_quads(
+    shown,
+    :alpha,
+    rock => Quad.square(rock.place, rock.radius * 1.4),
+    (pixel, rock) => rock.color_at((pixel.uv * 2 - 1) * 1.4, Vec2.zero(), summer),
   )
 }
 

@@ -3,8 +3,9 @@
 import browser
 import gpu
 import graphics { Frame }
-import shading { Rgb, black, exp, mix, smoothstep, transparent }
+import shading { black, exp, mix, smoothstep, transparent }
 import ../engine { Engine }
+import ../rules/cut { Cut }
 import ../rules/trench { Trench }
 import ./camera { Camera }
 import ./cursor { Cursor }
@@ -12,7 +13,9 @@ import ./flowers { Flower }
 import ./fox { Fox }
 import ./fox_look
 import ./rocks { Rocks }
-import ./sky { Sky }
+import ./section { Section }
+import ./section_look
+import ./sky { Sky, develop }
 import ./soil
 import ./terrain { Terrain }
 import ./trench_look
@@ -26,7 +29,7 @@ pub data Outlook {
   phase: F32,
   years_a_second: F32,
   rain: F32,
-  trench: Trench? = none,
+  cut: Cut? = none,
   draft: Trench? = none,
 }
 
@@ -37,6 +40,7 @@ pub type Scene {
   flowers: gpu.Buffer<Flower>,
   weather: Weather,
   fox: Fox = Fox(),
+  section: Section? = none,
   time: F64 = 0.0,
   blur: F32 = 0,
 }
@@ -62,6 +66,16 @@ pub fn Scene.step(edit self, seconds: F32, outlook: Outlook) {
   @fox.step(seconds, outlook.cursor?.place)
   @rocks.glide(seconds)
   @terrain.ease(seconds)
+  @section = outlook.cut.map(cut => {
+    var section = @section else Section(cut)
+    section.follow(cut, seconds)
+    section
+  })
+}
+
+pub fn Scene.draw_cut(self, canvas: HTMLCanvasElement, outlook: Outlook) {
+  section = @section else return
+  section_look.draw(section, canvas, outlook.camera.tilt, Sky(outlook.phase, @blur, F32(@time), 1))
 }
 
 pub fn Scene.draw(self, canvas: HTMLCanvasElement, outlook: Outlook) {
@@ -78,7 +92,7 @@ pub fn Scene.draw(self, canvas: HTMLCanvasElement, outlook: Outlook) {
     @rocks.draw(edit pass, camera, sky)
     fox_look.draw(@fox, edit pass, camera, sky)
     @weather.draw(edit pass, camera, sky, outlook.rain)
-    if outlook.trench is some(trench) { trench_look.draw(trench, edit pass, camera, 1) }
+    if outlook.cut is some(cut) { trench_look.draw(cut.trench, edit pass, camera, 1) }
     if outlook.draft is some(draft) { trench_look.draw(draft, edit pass, camera, 0.5) }
     if outlook.cursor is some(shown) { shown.draw(edit pass, sky) }
   })
@@ -88,9 +102,4 @@ pub fn Scene.draw(self, canvas: HTMLCanvasElement, outlook: Outlook) {
     downhill = 1 - camera.tilt.dot(pixel.uv - 0.5) * 0.6
     develop(pixel.sample(picture, camera.seen_at(pixel.uv)).rgb() * vignette * downhill)
   }))
-}
-
-// Deepens the shadows, and lets bright light fade to white without clipping.
-fn develop(light: Rgb) -> Rgb {
-  light.map(amount => (1 - exp(-1.6 * max(amount, 0))).pow(1.25))
 }

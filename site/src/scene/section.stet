@@ -42,8 +42,8 @@ pub fn Section.follow(edit self, cut: Cut, seconds: F32) {
   }
 }
 
-// `along` runs from 0 at A to 1 at B. The surface and the frost blend from one cell's middle to the
-// next. Ice and dampness don't, or a damp cell's ice would grow into a dry one.
+// `along` runs from 0 at A to 1 at B. The surface and the frost blend from one cell to the next.
+// Ice and dampness don't, or a damp cell's ice would grow into a dry one.
 pub fn Section.column_at(self, along: F32) -> Column {
   cores = @cut.cores
   own = cores[..cores.size - 1].partition_point(core => core.crossing.to <= along)
@@ -56,13 +56,26 @@ pub fn Section.column_at(self, along: F32) -> Column {
   }
 
   Column {
-    dome: mix(@shown[own].dome, @shown[other].dome, share),
+    dome: @dome_around(along, own),
     thawed: mix(@thawed(own), @thawed(other), share),
     frost: mix(@shown[own].frost, @shown[other].frost, share),
     ice: @shown[own].ice,
     water: mix(F32(cores[own].plot.water), F32(cores[other].plot.water), share) / full,
     is_damp: cores[own].is_damp(),
   }
+}
+
+// The mean over a cell's width, so that a corner that's barely crossed makes no spike.
+fn Section.dome_around(self, along: F32, own: Int) -> F32 {
+  half = 0.5 / @cut.trench.length()
+  var total: F32 = 0, width: F32 = 0
+  for k in max(own - 3, 0)..min(own + 4, @shown.size) {
+    crossing = @cut.cores[k].crossing
+    overlap = max(min(crossing.to, along + half) - max(crossing.from, along - half), 0)
+    (total, width) = (total + @shown[k].dome * overlap, width + overlap)
+  }
+
+  total / width
 }
 
 // What's gone of the winter's frost has gone from the top.

@@ -1,10 +1,11 @@
 import shading { vec2 }
 import ../engine { Engine }
 import ../rules/ground { Setting }
+import ../rules/lattice { cell_at }
 import ../rules/trench { Trench }
 
 // From moss to moss, across the ring that's above the middle of the opening field.
-pub const across_ring = Trench(vec2(69, 25), vec2(93.5, 38))
+const across_ring = Trench(vec2(69, 25), vec2(93.5, 38))
 
 fn columns_of(section: Section) -> List<Column> {
   List.filled_by(300, k => section.column_at((F32(k) + 0.5) / 300))
@@ -21,7 +22,9 @@ fn has_caught_up(section: Section, cut: Cut) -> Bool {
   for k, core in cut.cores {
     (shown, plot) = (middles[k], core.plot)
     if not is_near(shown.frost, plot.frost) or not is_near(shown.ice, plot.heave) { return false }
-    if not is_near(shown.dome, plot.dome) or shown.is_damp != (plot.water > 1000) { return false }
+    if not is_near(section.shown[k].dome, plot.dome) or shown.is_damp != (plot.water > 1000) {
+      return false
+    }
   }
 
   true
@@ -37,6 +40,21 @@ test "the picture has what the field has within a quarter second, at any pace an
     cut = engine.cut(across_ring)
     for _ in 0..frames { section.follow(cut, 0.25 / F32(frames)) }
     expect has_caught_up(section, cut)
+  }
+}
+
+test "the surface is as high as the domes that are within half a cell" {
+  set_time_limit(2m)
+  (engine, step) = (Engine(), 1.0 / 64)
+  section = Section(engine.cut(across_ring))
+  plots = engine.field.plots
+  for k in 1..27 {
+    domes = List.filled_by(64, part => {
+      along = (F32(k) - 0.5 + F32((F64(part) + 0.5) * step)) / across_ring.length()
+      F32(plots[cell_at(across_ring.a.mix(across_ring.b, along))].dome) / 10_000
+    })
+
+    expect (section.column_at(F32(k) / across_ring.length()).dome - domes.sum() / 64).abs() < 0.001
   }
 }
 

@@ -1,7 +1,7 @@
 // The light and the look of the season. Everything is lit by this, so that it seems one place.
 import math { tau }
 import shading {
-  Rgb, Vec2, Vec3, abs, cos, direction, fract, noise, rgb, saturate, sin, smoothstep, vec2,
+  Rgb, Vec2, Vec3, abs, cos, direction, exp, fract, noise, rgb, saturate, sin, smoothstep, vec2,
 }
 
 // `sunward` points at the sun, and `skylight` is what reaches the shade. Each season's share runs
@@ -75,4 +75,9 @@ fn Sky.aurora(self, place: Vec2) -> Rgb {
   green = rgb(0, 0.34, 0.08) * smoothstep(0, 1, sin(across)).powi(2)
   violet = rgb(0.11, 0, 0.1) * smoothstep(0.2, 1, sin(across + 1.7))
   (green + violet) * @winter * @snow
+}
+
+// Deepens the shadows, and lets bright light fade to white without clipping.
+pub fn develop(light: Rgb) -> Rgb {
+  light.map(amount => (1 - exp(-1.6 * max(amount, 0))).pow(1.25))
 }

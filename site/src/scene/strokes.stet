@@ -11,5 +11,5 @@ pub fn outlined(color: Rgb, outside: F32) -> Rgba {
   fill = saturate(0.5 - outside)
   rgb(0.005, 0.008, 0.012)
     .mix(color, fill * fill)
-    .with_alpha(max(fill, saturate(1.6 - outside) * 0.85))
+    .with_alpha(max(fill, saturate(1.9 - outside) * 0.92))
 }

@@ -10,7 +10,7 @@ import ./strokes { distance_to_line, outlined }
 const half_width: F32 = 1
 const peg_radius: F32 = 10
 
-const chalk = rgb(4, 3.8, 3.2)
+const chalk = rgb(2.4, 2.3, 2)
 const amber = rgb(1.5, 0.65, 0.1)
 const ink = rgb(0.01, 0.012, 0.015)
 
