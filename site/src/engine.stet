@@ -6,6 +6,7 @@ import ./rules/field { Field }
 import ./rules/ground { Setting }
 import ./rules/lattice { cell_count }
 import ./rules/laws
+import ./rules/paint { Paint, Trail, only_adds_fresh_dabs, restarts_just_the_moved }
 import ./rules/plot { Level, full }
 import ./rules/seasons { ticks_in_year }
 import ./rules/stones { Stone }
@@ -14,8 +15,11 @@ import ./rules/trench { Trench }
 
 // `winter_frosts` is each cell's frost at the end of the last winter. The field has no use for
 // that, but a cut needs it to show how much has thawed.
-pub unique type Engine { field: Field, winter_frosts: List<Level> = List.filled(cell_count, 0) }
-  where winter_frosts.size == cell_count
+pub unique type Engine {
+  field: Field,
+  winter_frosts: List<Level> = List.filled(cell_count, 0),
+  paint: Paint = Paint(),
+} where winter_frosts.size == cell_count
 
 // A visitor arrives in summer, at a field that the frost has already worked on.
 pub const first_tick = 14 * ticks_in_year + 70
@@ -31,6 +35,7 @@ pub fn first_field() -> Field { Engine().field }
 export fn Engine.step(edit self, setting: Setting) {
   claim never panics
   claim laws.is_lawful_tick(old @field, @field)
+  claim @paint == old @paint
 
   @field.step(setting)
   if @field.tick == 48 { @winter_frosts = @field.plots.map(plot => plot.frost) }
@@ -39,15 +44,58 @@ export fn Engine.step(edit self, setting: Setting) {
 export fn Engine.use(edit self, tool: Tool, hand: Vec2) {
   claim never panics
   claim laws.is_lawful_use(old @field, @field, tool)
+  claim keeps_frosts_trails_only(old self, self)
 
+  before = copy @field.stones.all
   @field.use(tool, hand)
+  @paint.restart_moved(before, @field.stones.all)
 }
 
 export fn Engine.jumble(edit self, setting: Setting) {
   claim never panics
   claim laws.is_lawful_jumble(old @field, @field)
+  claim keeps_frosts_trails_only(old self, self)
 
+  before = copy @field.stones.all
   @field.jumble(setting)
+  @paint.restart_moved(before, @field.stones.all)
+}
+
+spec fn keeps_frosts_trails_only(before: Engine, after: Engine) -> Bool {
+  (were, are) = (before.field.stones.all, after.field.stones.all)
+  restarts_just_the_moved(before.paint.dabs, after.paint.dabs, were, are)
+    // Whatever the rule for restarting says, a hand leaves a trail as it was, or leaves none.
+    and every k, dab in after.paint.dabs {
+      dab.start == are[dab.stone].cell
+        or (dab == before.paint.dabs[k] and are[dab.stone].cell == were[dab.stone].cell)
+    }
+}
+
+// Returns whether that painted any stone.
+export fn Engine.brush(edit self, from: Vec2, to: Vec2) -> Bool {
+  claim identical(self, Engine { ..old self, paint: @paint })
+  claim only_adds_fresh_dabs((old self).paint.dabs, @paint.dabs, @field.stones.all)
+
+  painted = @paint.dabs.size
+  @paint.brush(@field.stones.all, from, to)
+  @paint.dabs.size > painted
+}
+
+export fn Engine.wash_off(edit self) {
+  claim identical(self, Engine { ..old self, paint: @paint })
+  claim @paint.dabs.is_empty()
+
+  @paint = Paint()
+}
+
+export fn Engine.trails(self) -> List<Trail> {
+  claim result.size == @paint.dabs.size <= 300
+  claim every k, dab in @paint.dabs {
+    result[k]
+      == Trail { stone: dab.stone, start: dab.start, end: @field.stones.all[dab.stone].cell }
+  }
+
+  @paint.trails(@field.stones.all)
 }
 
 export fn Engine.stones(self) -> List<Stone> {
