@@ -26,6 +26,7 @@ main > canvas { position: fixed; inset: 0; width: 100%; height: 100%; touch-acti
 }
 
 .top { grid-area: top; align-self: stretch; display: flex; justify-content: space-between; align-items: start; gap: 8px; }
+.hand { grid-area: tools; display: flex; flex-direction: column; align-items: center; gap: 8px; }
 .controls section { display: grid; justify-items: center; gap: 8px; }
 .dial, .bar, .cut, .notice { background: var(--glass); box-shadow: var(--raised); pointer-events: auto; }
 
@@ -55,5 +56,6 @@ main > canvas { position: fixed; inset: 0; width: 100%; height: 100%; touch-acti
 }
 
 @media (width < 560px) {
-  .controls { grid-template: "top top top" minmax(0, 1fr) "land . calendar" auto "tools tools tools" auto / auto 1fr auto; }
+  .controls { grid-template: "top top top" minmax(0, 1fr) "tally tally tally" auto "land . calendar" auto "tools tools tools" auto / auto 1fr auto; }
+  .hand { display: contents; }
 }

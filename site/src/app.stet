@@ -4,6 +4,7 @@ import gpu
 import graphics
 import site
 import widgets/tooltips { Tooltips }
+import ./controls/brush { PaintTally }
 import ./controls/calendar { Calendar }
 import ./controls/dig { CutPanel }
 import ./controls/hand { Tools }
@@ -78,7 +79,10 @@ view Page() {
         <CutPanel/>
       </div>
       <Land/>
-      <Tools/>
+      <div class="hand">
+        <PaintTally/>
+        <Tools/>
+      </div>
       <Calendar/>
     </div>
     if @has_gpu == false {

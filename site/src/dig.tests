@@ -161,8 +161,12 @@ test "Escape hides a tooltip first, and works while the slider has the focus" {
 test "the panel covers at most a third of a phone either way up, and hides no control" {
   set_time_limit(10m)
   tab = open_field(is_phone: each(true, false))
-  for key in ["4", "u"] { tab.press(key) }
+  for key in ["4", "u", "5"] { tab.press(key) }
+
+  // This uses up the paint, so that its words are at their longest.
+  for y in [40, 50] { drag_between(tab, vec2(15, F32(y)), vec2(145, F32(y))) }
   wait(9500ms)
+  expect tab.is_visible("The paint has run out.")
   for (width, height) in [
     (320, 568), (360, 700), (430, 930), (568, 320), (640, 340), (667, 375), (844, 390), (932, 430),
     (600, 500), (768, 1024), (950, 800),

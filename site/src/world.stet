@@ -1,4 +1,5 @@
 // The field, kept in step with the controls.
+import ./controls/brush
 import ./controls/calendar
 import ./controls/dig
 import ./controls/hand
@@ -25,7 +26,7 @@ pub fn outlook() -> Outlook {
     years_a_second: F32(calendar.wheel.speed),
     rain: F32(land.setting.rain) / 100,
     cut: dig.latest_cut,
-    draft: hand.draft(),
+    draft: hand.draft(camera()),
   }
 }
 
@@ -38,9 +39,11 @@ fn cursor_now() -> Cursor? {
   }
 }
 
-// Returns whether the field has changed, as the methods below do.
+// Returns whether the field or its paint has changed, as the methods below do.
 pub fn World.advance(edit self, seconds: F64) -> Bool {
-  has_changed = @jumble_if_asked() | @use_tap() | @use_held_tool(seconds) | @pass_time(seconds)
+  has_changed =
+    @jumble_if_asked() | @use_tap() | @use_held_tool(seconds) | @use_paint() | @pass_time(seconds)
+  if has_changed { brush.show(@engine.trails()) }
   if dig.trench is some(trench) and (has_changed or dig.latest_cut?.trench != trench) {
     dig.show(@engine.cut(trench))
   }
@@ -72,6 +75,17 @@ fn World.use_held_tool(edit self, seconds: F64) -> Bool {
   for _ in 0..uses { @engine.use(tool, held.place) }
   @uses_due -= F64(uses)
   uses > 0
+}
+
+fn World.use_paint(edit self) -> Bool {
+  hand.go_on_dragging(camera())
+  var has_changed = brush.take_wash()
+  if has_changed { @engine.wash_off() }
+  for stroke in brush.take_strokes() {
+    if @engine.brush(stroke.from, stroke.to) { has_changed = true }
+  }
+
+  has_changed
 }
 
 fn World.pass_time(edit self, seconds: F64) -> Bool {

@@ -1,6 +1,5 @@
 // The trench that's open, and the panel that shows its cut.
 import browser
-import shading { Vec2 }
 import ../rules/cut { Cut }
 import ../rules/trench { Trench }
 
@@ -10,7 +9,7 @@ pub var trench: Trench? = none
 // It catches up with a new trench in the next frame.
 pub var latest_cut: Cut? = none
 
-pub fn lay(press: Vec2, release: Vec2) { @trench = Trench(press, release) }
+pub fn lay(laid: Trench) { @trench = laid }
 
 pub fn show(cut: Cut) { @latest_cut = cut }
 

@@ -4,13 +4,17 @@ import shading { Vec2 }
 import ../rules/gear { Gear }
 import ../rules/tools { Tool }
 import ../rules/trench { Trench }
+import ../scene/camera { Camera }
+import ./brush
 import ./dig
 
 // `point` runs from (0, 0) to (1, 1) across the window.
 pub data Pointer { point: Vec2, is_pressed: Bool }
 
-// The ground that a pointer came down on, and the ground that it's over now.
-data Drag { pointer_id: Int, start: Vec2, end: Vec2 }
+// A pointer that's down at a `point`. `start` is the ground that it came down on, and `path` is the
+// ground that it has passed over and not yet worked on, as a finger does before it counts as
+// pressed.
+data Drag { pointer_id: Int, point: Vec2, start: Vec2, path: List<Vec2> }
 
 pub var gear = Gear.tool(:scatter)
 pub var pointer: Pointer? = none
@@ -43,32 +47,46 @@ pub fn aim_at(point: Vec2) {
   if @pointer?.is_pressed != true { move_to(point) }
 }
 
-// `place` is the ground at that point.
-pub fn tap_at(point: Vec2, place: Vec2) {
+pub fn tap_at(point: Vec2, camera: Camera) {
   aim_at(point)
+  place = camera.place_at(point)
   match @gear {
     :tool(tool) => @tap = (tool, point)
-    :dig => dig.lay(place, place)
+    :dig => dig.lay(Trench(place, place))
+    :paint => brush.paint_along([place])
   }
 }
 
-pub fn start_drag(pointer_id: Int, place: Vec2) {
-  @drag = Drag { pointer_id, start: place, end: place }
+pub fn start_drag(pointer_id: Int, point: Vec2, camera: Camera) {
+  place = camera.place_at(point)
+  @drag = Drag { pointer_id, point, start: place, path: [place] }
 }
 
-pub fn drag_to(pointer_id: Int, place: Vec2) {
-  if edit @drag is some(drag) and drag.pointer_id == pointer_id { drag.end = place }
+pub fn drag_to(pointer_id: Int, point: Vec2, camera: Camera) {
+  if edit @drag is some(drag) and drag.pointer_id == pointer_id { drag.point = point }
+  go_on_dragging(camera)
 }
 
-pub fn end_drag(pointer_id: Int, place: Vec2) {
-  ended = @drag else return
-  if ended.pointer_id == pointer_id and @gear == :dig { dig.lay(ended.start, place) }
+// Each frame calls this too, since the ground or its stones may move under a pointer that's still.
+pub fn go_on_dragging(camera: Camera) {
+  edit held = @drag else return
+  place = camera.place_at(held.point)
+  held.path.push(place)
+  if @pointer?.is_pressed != true { return }
+  path = replace(edit held.path, [place])
+  if @gear == :paint { brush.paint_along(path) }
+}
+
+pub fn end_drag(pointer_id: Int, point: Vec2, camera: Camera) {
+  if @drag?.pointer_id != pointer_id { return }
+  drag_to(pointer_id, point, camera)
+  if draft(camera) is some(trench) { dig.lay(trench) }
 }
 
 // The trench that the drag would lay if it ended now.
-pub fn draft() -> Trench? {
+pub fn draft(camera: Camera) -> Trench? {
   if @gear != :dig or @pointer?.is_pressed != true { return none }
-  @drag.map(drag => Trench(drag.start, drag.end))
+  @drag.map(drag => Trench(drag.start, camera.place_at(drag.point)))
 }
 
 // A drag that hasn't ended comes to nothing.
@@ -87,6 +105,9 @@ pub view Tools() {
     </ToolButton>
     <ToolButton which={:dig} tip="Drag a trench, to see the frost from the side">
       <Icon name={icons.shovel}/>
+    </ToolButton>
+    <ToolButton which={:paint} tip="Mark stones, to see where the frost takes them">
+      <Icon name={icons.spray_can}/>
     </ToolButton>
     <button data-tip="Mix up the whole field, and watch it sort itself" on.click={jumble()}>
       <Icon name={icons.shuffle}/>"Jumble"

@@ -1,6 +1,7 @@
 // The keyboard's shortcuts, which also stand in for all that the pointer does.
 import widgets/shortcuts { Command, Listener }
 import ../rules/gear { Gear }
+import ./brush
 import ./calendar
 import ./dig
 import ./hand
@@ -11,6 +12,7 @@ pub type Action =
   | choose(Gear)
   | use_tool
   | fill_in
+  | wash_off
   | jumble
   | pause
   | spin
@@ -23,8 +25,10 @@ pub const commands: List<Command<Action>> = [
   Command { id: Action.choose(:tool(:sweep)), label: "Choose Sweep", keys: "2" },
   Command { id: Action.choose(:tool(:water)), label: "Choose Water", keys: "3" },
   Command { id: Action.choose(:dig), label: "Choose Dig", keys: "4" },
+  Command { id: Action.choose(:paint), label: "Choose Paint", keys: "5" },
   Command { id: Action.use_tool, label: "Use the tool in the middle of the view", keys: "u" },
   Command { id: Action.fill_in, label: "Fill in the trench", keys: "escape" },
+  Command { id: Action.wash_off, label: "Wash off the paint", keys: "w" },
   Command { id: Action.jumble, label: "Jumble the field", keys: "j" },
   Command { id: Action.spin, label: "Spin the wheel", keys: "s" },
   Command { id: Action.pause, label: "Pause or play", keys: "p" },
@@ -46,10 +50,11 @@ pub fn press(event: KeyEvent) {
   action = @listener.press(event, commands) else return
   match action {
     :choose(gear) => hand.choose(gear)
-    :use_tool => hand.tap_at(viewport.middle, viewport.camera().place_at(viewport.middle))
+    :use_tool => hand.tap_at(viewport.middle, viewport.camera())
     // A long press that closed the dialog goes on repeating here.
     :fill_in if event.repeat => return
     :fill_in => dig.fill_in()
+    :wash_off => brush.wash_off()
     :jumble => hand.jumble()
     :pause if event.repeat => return
     :pause => calendar.pause_or_play()

@@ -24,8 +24,6 @@ fn window_size() -> Vec2 {
 
 fn point_at(x: F64, y: F64) -> Vec2 { vec2(F32(x), F32(y)) / window_size() }
 
-fn place_of(event: PointerEvent) -> Vec2 { camera().place_at(point_at(event.x, event.y)) }
-
 fn follow(motion: Motion) {
   to = point_at(motion.x, motion.y)
   @last_camera = camera()
@@ -52,7 +50,7 @@ fn press(event: PointerEvent) {
   @is_moving_camera = event.button != 0 or @pointers.count() > 1
   if @is_moving_camera { return hand.leave() }
   hand.move_to(point_at(event.x, event.y))
-  hand.start_drag(event.id, place_of(event))
+  hand.start_drag(event.id, point_at(event.x, event.y), camera())
   if event.touch { press_soon() } else { hand.press() }
 }
 
@@ -70,7 +68,7 @@ fn press_if_alone() {
 
 fn move(event: PointerEvent) {
   motion = @pointers.move(event)
-  hand.drag_to(event.id, place_of(event))
+  hand.drag_to(event.id, point_at(event.x, event.y), camera())
   if not @is_moving_camera { return hand.move_to(point_at(event.x, event.y)) }
   follow(motion else return)
 }
@@ -78,7 +76,7 @@ fn move(event: PointerEvent) {
 fn lift(event: PointerEvent) {
   // A finger that lifts before its wait is over hasn't worked the tool yet.
   press_if_alone()
-  hand.end_drag(event.id, place_of(event))
+  hand.end_drag(event.id, point_at(event.x, event.y), camera())
   @pointers.lift(event)
   let_go()
   if not event.touch { hand.move_to(point_at(event.x, event.y)) }

@@ -1,12 +1,14 @@
 // What a hand can hold. Only a Tool can be used on the field, so the rest can only look.
+import ./paint
 import ./tools { Tool }
 
-pub type Gear = tool(Tool) | dig
+pub type Gear = tool(Tool) | dig | paint
 
 pub fn Gear.label(self) -> Str {
   match self {
     :tool(tool) => tool.label
     :dig => "Dig"
+    :paint => "Paint"
   }
 }
 
@@ -15,5 +17,6 @@ pub fn Gear.reach(self) -> F32 {
   match self {
     :tool(tool) => tool.reach
     :dig => 0.6
+    :paint => paint.reach
   }
 }

@@ -1,0 +1,151 @@
+// Painting, as a visitor does it.
+import shading { Vec2, vec2 }
+import test_tabs { BrowserTab, css, wait }
+import ./engine { first_field }
+import ./looking { drag_between, field_canvas, middle, open_field, pixel_of }
+import ./rules/field { Field }
+import ./rules/ground { Setting }
+import ./rules/lattice { center_of, way }
+import ./rules/stones { stone_count }
+
+with test_tabs
+
+fn open_with_paint() -> BrowserTab {
+  tab = open_field()
+  for key in ["p", "5"] { tab.press(key) }
+  tab
+}
+
+// The words in the next frame.
+fn tally(tab: BrowserTab) -> Text {
+  wait(250ms)
+  tab.texts(css(".tally p")).join(" ").trim()
+}
+
+// The stones that are within 30 cm of a path, found by stopping every centimeter along it.
+fn stones_along(field: Field, path: [Vec2]) -> List<Int> {
+  var stops: List<Vec2> = [path[0]]
+  for k in 1..path.size {
+    count = ((path[k] - path[k - 1]).length() * 10).to_int_clamped()
+    for stop in 1..=count { stops.push(path[k - 1].mix(path[k], F32(stop) / F32(count))) }
+  }
+
+  List.filled_by(stone_count, id => id).filter(id => {
+    place = center_of(field.stones.all[id].cell)
+    stops.any(stop => way(stop, place).length() <= 3)
+  })
+}
+
+test "U paints the stones within 30 cm of the middle, U again does nothing, and W washes them" {
+  set_time_limit(10m)
+  (tab, count) = (open_with_paint(), stones_along(first_field(), [middle]).size)
+  expect tally(tab) == "" and count > 5
+  for _ in 0..2 {
+    tab.press("u")
+    expect tally(tab) == "{count} painted, 0 shifted"
+  }
+
+  tab.press("w")
+  expect tally(tab) == "" and not tab.is_visible("Wash off")
+
+  // Keys that come in the same frame still work in order, and each with its own tool.
+  for key in ["u", "w"] { tab.press(key) }
+  expect tally(tab) == ""
+  for key in ["w", "u", "2"] { tab.press(key) }
+  expect tally(tab) == "{count} painted, 0 shifted"
+  tab.reload()
+  expect tally(tab) == ""
+}
+
+// `starts` has the cell where each of those stones' trails starts.
+fn words_for(field: Field, ids: [Int], starts: [Int]) -> Text {
+  lengths = List
+    .filled_by(
+      ids.size,
+      k => way(center_of(starts[k]), center_of(field.stones.all[ids[k]].cell)).length(),
+    )
+    .filter(length => length > 0)
+  counts = "{ids.size} painted, {lengths.size} shifted"
+  farthest = lengths.max() else return counts
+  "{counts}, farthest {F64(farthest).to_fixed(0)}0 cm"
+}
+
+fn cells_of(field: Field, ids: [Int]) -> List<Int> { ids.map(id => Int(field.stones.all[id].cell)) }
+
+test "the words follow a painted line through ten years, a sweep and a jumble" {
+  set_time_limit(20m)
+  var field = first_field()
+  (tab, from, to) = (open_with_paint(), vec2(50, 40), vec2(90, 70))
+  tab.press("j")
+  field.jumble(Setting {})
+  drag_between(tab, from, to)
+  ids = stones_along(field, [from, to])
+  var starts = cells_of(field, ids)
+  expect tally(tab) == "{ids.size} painted, 0 shifted"
+
+  tab.click("Hurry")
+  wait(10s)
+  tab.click("Pause")
+  for _ in 0..10 * 96 { field.step(Setting {}) }
+  aged = cells_of(field, ids)
+  after_frost = tally(tab)
+  expect after_frost == words_for(field, ids, starts)
+  expect List.filled_by(ids.size, k => k).count(k => aged[k] != starts[k]) > ids.size * 3 / 4
+
+  tab.press("2")
+  spot = center_of(aged[0]) + vec2(0.2, 0.3)
+  drag_between(tab, spot, spot)
+  for _ in 0..6 { field.use(:sweep, spot) }
+  for k, cell in cells_of(field, ids) {
+    if cell != aged[k] { starts[k] = cell }
+  }
+
+  expect tally(tab) == words_for(field, ids, starts) and tally(tab) != after_frost
+  tab.click("Jumble")
+  expect tally(tab) == "{ids.size} painted, 0 shifted"
+}
+
+test "the paint runs out at 300, and works again after it's washed off" {
+  set_time_limit(10m)
+  tab = open_with_paint()
+  drag_between(tab, vec2(15, 40), vec2(100, 40))
+  expect tally(tab).ends_with("painted, 0 shifted")
+  for y in [50, 60] { drag_between(tab, vec2(45, F32(y)), vec2(145, F32(y))) }
+  expect tally(tab) == "300 painted, 0 shifted The paint has run out."
+  tab.click("Wash off")
+  tab.press("u")
+  expect tally(tab) == "{stones_along(first_field(), [middle]).size} painted, 0 shifted"
+}
+
+test "a quick finger paints every bend of its path, a pinch paints nothing, and nor does a hover" {
+  set_time_limit(10m)
+  (tab, path) = (open_with_paint(), [vec2(50, 40), vec2(70, 60), vec2(90, 40)])
+  for place in path {
+    tab.point_at(field_canvas(), F64(pixel_of(place).x), F64(pixel_of(place).y))
+  }
+
+  tab.finger_down(field_canvas(), 320.0, 200.0)
+  tab.finger_down(field_canvas(), 400.0, 200.0, finger: 2)
+  wait(500ms)
+  tab.finger_up()
+  tab.finger_up(finger: 2)
+  expect tally(tab) == ""
+
+  tab.finger_down(field_canvas(), F64(pixel_of(path[0]).x), F64(pixel_of(path[0]).y))
+  for place in path[1..] {
+    tab.finger_move(field_canvas(), F64(pixel_of(place).x), F64(pixel_of(place).y))
+  }
+
+  tab.finger_up()
+  expect tally(tab) == "{stones_along(first_field(), path).size} painted, 0 shifted"
+}
+
+test "a pointer that's held still paints the ground that the keys move under it" {
+  set_time_limit(10m)
+  tab = open_with_paint()
+  tab.point_at(field_canvas(), 320.0, 200.0)
+  tab.pointer_down()
+  for _ in 0..5 { tab.press("shift+right") }
+  count = stones_along(first_field(), [middle, middle + vec2(20, 0)]).size
+  expect tally(tab) == "{count} painted, 0 shifted"
+}
