@@ -145,17 +145,18 @@ test "Escape closes the dialog first, even if it's held, and a reload forgets th
   expect not tab.is_visible("Fill in")
 }
 
-test "Escape hides a tooltip first, and works while the slider has the focus" {
+test "Escape fills the trench in while a tooltip shows, or while the slider has the focus" {
   tab = open_tab("/")
-  for key in ["4", "u"] { tab.press(key) }
-  tab.hover("Dig")
-  wait(1s)
-  expect tab.count(role(:tooltip)) == 1
-  tab.press("escape")
-  expect tab.count(role(:tooltip)) == 0 and tab.is_visible("Fill in")
-  tab.click("Rain")
-  tab.press("escape")
-  expect tab.is_focused("Rain") and not tab.is_visible("Fill in")
+  tab.press("4")
+  for target in ["Dig", "Rain"] {
+    tab.click(target)
+    tab.press("u")
+    tab.hover("Paint")
+    wait(1s)
+    expect tab.count(role(:tooltip)) == 1 and tab.is_visible("Fill in")
+    tab.press("escape")
+    expect not tab.is_visible("Fill in")
+  }
 }
 
 test "the panel covers at most a third of a phone either way up, and hides no control" {

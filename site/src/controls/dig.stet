@@ -15,9 +15,18 @@ pub fn show(cut: Cut) { @latest_cut = cut }
 
 pub fn fill_in() { (@trench, @latest_cut) = (none, none) }
 
+// A tooltip would keep Escape to itself, so this hears it before any element does. It leaves Escape
+// to an open dialog, along with the repeats of a long press that closed one.
+fn fill_in_on_escape() {
+  window.on_keydown(event => {
+    if event.key != "Escape" or event.repeat { return }
+    if document.query_selector("dialog[open]") is none { fill_in() }
+  }, capture: true)
+}
+
 pub view CutPanel() {
   if @trench is not none {
-    <aside class="cut" aria-label="Trench">
+    <aside class="cut" aria-label="Trench" on.mount={fill_in_on_escape()}>
       <header>
         if @latest_cut is some(shown) {
           <strong>{shown.describe_length()}</strong>

@@ -3,7 +3,6 @@ import widgets/shortcuts { Command, Listener }
 import ../rules/gear { Gear }
 import ./brush
 import ./calendar
-import ./dig
 import ./hand
 import ./land
 import ./viewport
@@ -51,9 +50,8 @@ pub fn press(event: KeyEvent) {
   match action {
     :choose(gear) => hand.choose(gear)
     :use_tool => hand.tap_at(viewport.middle, viewport.camera())
-    // A long press that closed the dialog goes on repeating here.
-    :fill_in if event.repeat => return
-    :fill_in => dig.fill_in()
+    // The trench's panel has heard it already.
+    :fill_in => return
     :wash_off => brush.wash_off()
     :jumble => hand.jumble()
     :pause if event.repeat => return
