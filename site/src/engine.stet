@@ -106,9 +106,9 @@ export fn Engine.stones(self) -> List<Stone> {
 
 export fn Engine.cut(self, trench: Trench) -> Cut {
   claim result.trench == trench
-  claim every core in result.cores { cut.shows_its_cell(core, @field) }
+  claim every core in result.cores { cut.shows_its_cell(core, @field, @paint) }
 
-  Cut(trench, @field, @winter_frosts)
+  Cut(trench, @field, @winter_frosts, @paint)
 }
 
 // Each cell's levels, from 0 to 1. Lists of numbers are much quicker to hand over than records.

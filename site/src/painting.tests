@@ -23,7 +23,7 @@ fn tally(tab: BrowserTab) -> Text {
 }
 
 // The stones that are within 30 cm of a path, found by stopping every centimeter along it.
-fn stones_along(field: Field, path: [Vec2]) -> List<Int> {
+pub fn stones_along(field: Field, path: [Vec2]) -> List<Int> {
   var stops: List<Vec2> = [path[0]]
   for k in 1..path.size {
     count = ((path[k] - path[k - 1]).length() * 10).to_int_clamped()

@@ -1,12 +1,13 @@
 // What a trench shows of the field.
 import ./field { Field }
 import ./lattice { Cell, cell_count }
+import ./paint { Paint }
 import ./plot { Level, Plot, damp, full }
 import ./seasons { Temperature }
 import ./stones { Lichen, StoneId, Stones }
 import ./trench { Crossing, Trench }
 
-pub data CutStone { id: StoneId, lichen: Lichen }
+pub data CutStone { id: StoneId, lichen: Lichen, is_painted: Bool = false }
 
 // One cell of a cut. In the warm half of the year, `winter_frost` is how deep the frost had got
 // when the winter ended. In the cold half it's 0.
@@ -16,32 +17,34 @@ pub data Core { crossing: Crossing, plot: Plot, winter_frost: Level, stone: CutS
 pub data Cut { trench: Trench, cores: List<Core> }
 
 // `winter_frosts` has a level for each cell.
-pub fn Cut.new(trench: Trench, field: Field, winter_frosts: [Level]) -> Cut {
+pub fn Cut.new(trench: Trench, field: Field, winter_frosts: [Level], paint: Paint) -> Cut {
   require winter_frosts.size == cell_count
   claim result.trench == trench
-  claim every core in result.cores { shows_its_cell(core, field) }
+  claim every core in result.cores { shows_its_cell(core, field, paint) }
 
   cores = trench.crossings().map(crossing => Core {
     crossing,
     plot: field.plots[crossing.cell],
     winter_frost: if field.tick >= 48 { winter_frosts[crossing.cell] } else { 0 },
-    stone: stone_in(crossing.cell, field.stones),
+    stone: stone_in(crossing.cell, field.stones, paint),
   })
 
   Cut { trench, cores }
 }
 
-fn stone_in(cell: Cell, stones: Stones) -> CutStone? {
+fn stone_in(cell: Cell, stones: Stones, paint: Paint) -> CutStone? {
   if not stones.is_stony[cell] { return none }
   id = try stones.all.find_where(stone => stone.cell == cell)
-  CutStone { id, lichen: stones.all[id].lichen }
+  CutStone { id, lichen: stones.all[id].lichen, is_painted: paint.is_on(id) }
 }
 
 // A core has its cell's ground, and has a stone just if that stone lies there.
-pub spec fn shows_its_cell(core: Core, field: Field) -> Bool {
+pub spec fn shows_its_cell(core: Core, field: Field, paint: Paint) -> Bool {
   core.plot == field.plots[core.crossing.cell] and every id, stone in field.stones.all {
     (core.stone?.id == id) == (stone.cell == core.crossing.cell)
-      and if core.stone?.id == id { core.stone?.lichen == stone.lichen }
+      and if core.stone?.id == id {
+        core.stone == CutStone { id, lichen: stone.lichen, is_painted: paint.is_on(id) }
+      }
   }
 }
 

@@ -7,8 +7,8 @@ import shading {
   white,
 }
 import ../rules/cut { CutStone }
-import ../rules/lattice
-import ../rules/stones { Stone, full_lichen, stone_count }
+import ../rules/lattice { Cell }
+import ../rules/stones { Stone, StoneId, full_lichen, stone_count }
 import ./camera { Camera }
 import ./lichen { Hue, hue_of }
 import ./sky { Sky }
@@ -24,18 +24,18 @@ pub type Rocks { shown: gpu.Buffer<Rock>, goals: gpu.Buffer<Goal> }
 
 pub fn Rocks.new(stones: [Stone]) -> Rocks {
   goals = stones.map(goal_of)
-  shown = List.filled_by(goals.size, id => Rock(id, goals[id], goals.size))
+  shown = List.filled_by(goals.size, id => Rock(id, goals[id]))
   Rocks { shown: gpu.Buffer.of(shown), goals: gpu.Buffer.of(goals) }
 }
 
-fn Rock.new(id: Int, goal: Goal, count: Int) -> Rock {
+fn Rock.new(id: Int, goal: Goal) -> Rock {
   Rock {
     place: goal.place + offset_of(random(id)),
     lichen: goal.lichen,
     hue: goal.hue,
     kind: random(id),
     // Later rocks cover earlier ones, so the largest come last.
-    radius: 0.5 + F32(id) / F32(count) * 0.2 + (F32(id) / F32(count)).powi(14) * 0.35,
+    radius: 0.5 + F32(id) / stone_count * 0.2 + (F32(id) / stone_count).powi(14) * 0.35,
     turn: F32(id % 44),
   }
 }
@@ -50,6 +50,10 @@ fn goal_of(stone: Stone) -> Goal {
 
 // Each rock lies a little off its cell's center, which hides the honeycomb.
 fn offset_of(kind: F32) -> Vec2 { direction(kind * 300) * 0.2 }
+
+pub fn resting_place(id: StoneId, cell: Cell) -> Vec2 {
+  lattice.center_of(cell) + offset_of(random(id))
+}
 
 pub fn Rocks.follow(edit self, stones: [Stone]) { @goals = gpu.Buffer.of(stones.map(goal_of)) }
 
@@ -78,19 +82,52 @@ pub fn Rocks.draw(self, edit pass: RenderPass, camera: Camera, sky: Sky) {
   pass.draw_quads(
     @shown,
     :alpha,
-    rock => Quad.square(camera.nearest(rock.place), rock.radius * (1.4 + rock.lift * 0.3)),
+    rock => rock.quad(camera),
     (pixel, rock) => rock.color_at((pixel.uv * 2 - 1) * 1.4, pixel.position_2d(), sky),
   )
+}
+
+fn Rock.quad(self, camera: Camera) -> Quad {
+  Quad.square(camera.nearest(@place), @radius * (1.4 + @lift * 0.3))
+}
+
+// Draws them again over the others, so that a dab never seems to be on an unpainted neighbor.
+pub fn Rocks.draw_painted(self, ids: [StoneId], edit pass: RenderPass, camera: Camera, sky: Sky) {
+  if ids.is_empty() { return }
+  pass.draw_quads(
+    gpu.Buffer.of(ids.sorted()),
+    :alpha,
+    id => @shown.items()[id].quad(camera),
+    (pixel, id) => @shown.items()[id].color_at((pixel.uv * 2 - 1) * 1.4, pixel.position_2d(), sky),
+  )
+}
+
+pub fn Rocks.draw_dabs(self, ids: [StoneId], edit pass: RenderPass, camera: Camera, sky: Sky) {
+  if ids.is_empty() { return }
+  pass.draw_quads(
+    gpu.Buffer.of(ids),
+    :alpha,
+    id => @shown.items()[id].quad(camera),
+    (pixel, id) => @shown.items()[id].dab_at((pixel.uv * 2 - 1) * 1.4, sky.pixel),
+  )
+}
+
+// It's like nothing that grows here, and ignores the light, so that it shows in the polar night.
+const paint_color = rgb(0, 1.3, 2.4)
+
+// A dab is across the rock's top from the first spot of lichen, so that both show.
+fn Rock.dab_at(self, at: Vec2, pixel: F32) -> Rgba {
+  from_dab = at.rotate(direction(-@turn)) + first_spot(@kind) * 1.15
+  inside = 0.36 + noise(from_dab * 3 + @kind * 90) * 0.12 - from_dab.length()
+  color = (paint_color * 0.12).mix(paint_color, smoothstep(0, 0.12, inside))
+  color.with_alpha(saturate(inside * @radius / pixel + 0.6))
 }
 
 // Each stone comes with the pixel at its middle, and a cell is `scale` pixels wide. The light is a
 // summer's all year, so that the lichen is plain to see.
 pub fn draw_in_cut(stones: [(CutStone, Vec2)], edit pass: RenderPass, scale: F32) {
-  shown = gpu.Buffer.of(stones.map(((stone, place)) => {
-    rock = Rock(stone.id, goal_of(Stone { cell: 0, lichen: stone.lichen }), stone_count)
-    Rock { ..rock, place, radius: (0.45 + rock.radius * 0.35) * scale }
-  }))
-
+  shown = gpu.Buffer.of(stones.map(((stone, place)) => rock_in_cut(stone, place, scale)))
+  painted = stones.filter(((stone, _)) => stone.is_painted)
   summer = Sky(0.8, 0, 0, 1)
   pass.draw_quads(
     shown,
@@ -104,6 +141,18 @@ pub fn draw_in_cut(stones: [(CutStone, Vec2)], edit pass: RenderPass, scale: F32
     rock => Quad.square(rock.place, rock.radius * 1.4),
     (pixel, rock) => rock.color_at((pixel.uv * 2 - 1) * 1.4, Vec2.zero(), summer),
   )
+  pass.draw_quads(
+    gpu.Buffer.of(painted.map(((stone, place)) => rock_in_cut(stone, place, scale))),
+    :alpha,
+    rock => Quad.square(rock.place, rock.radius * 1.4),
+    (pixel, rock) => rock.dab_at((pixel.uv * 2 - 1) * 1.4, 1),
+  )
+}
+
+// They're more alike in size than in the field, so that a small one can be made out.
+fn rock_in_cut(stone: CutStone, place: Vec2, scale: F32) -> Rock {
+  rock = Rock(stone.id, goal_of(Stone { cell: 0, lichen: stone.lichen }))
+  Rock { ..rock, place, radius: (0.45 + rock.radius * 0.35) * scale }
 }
 
 fn Rock.shadow_place(self, sky: Sky) -> Vec2 {
@@ -153,11 +202,13 @@ fn mineral(kind: F32) -> Rgb {
     .mix(rgb(0.44, 0.34, 0.28), smoothstep(0.88, 1, kind))
 }
 
+fn first_spot(kind: F32) -> Vec2 { direction(kind * 700) * 0.3 }
+
 // Lichen spreads in spots. The first is always on the rock's top, so every rock shows its hue.
 fn with_lichen(bare: Rgb, lichen: F32, hue: Hue, kind: F32, mark: Vec2) -> Rgb {
   if hue == :bare { return bare }
   (broad, fine) = (noise((mark + kind * 200) * 1.7), noise((mark + kind * 200) * 6))
-  from_first = (mark - direction(kind * 700) * 0.3).length()
+  from_first = (mark - first_spot(kind)).length()
   spots = (broad * 0.7 + fine * 0.3) * smoothstep(0, 0.7, from_first)
   shade = (0.35 + direction(kind * 500).x * 0.3 + fine * 0.35).powi(2)
   bare.mix(

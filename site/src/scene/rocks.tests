@@ -47,8 +47,10 @@ fn Rock.top_colors(self, sky: Sky) -> List<Rgb> {
 fn vividness(color: Rgb) -> F32 { 1 - color.b / max(color.r, color.g) }
 
 // What a visitor would call a rock's most vivid spot. The gaps between the hues have no name.
-fn Rock.color_name(self) -> Text {
-  color = @top_colors(studio()).max_by(vividness) else panic("it has a top")
+fn Rock.color_name(self) -> Text { name_among(@top_colors(studio())) }
+
+fn name_among(colors: [Rgb]) -> Text {
+  color = colors.max_by(vividness) else panic("it has a top")
   if vividness(color) < 0.4 { return "bare" }
   if color.r < color.g * 0.8 { return "green" }
   if color.g < color.r < color.g * 1.6 { return "yellow" }
@@ -109,4 +111,22 @@ test "a rock shows the same lichen at each tick of the year, however fast the ye
       expect change.r.abs() + change.g.abs() + change.b.abs() < 0.001
     }
   }
+}
+
+test "every rock has room for a dab, with its lichen's color beside it" {
+  set_time_limit(2m)
+  lichen = each(1, 5, 10) * summer
+  rocks = Rocks(all_aged(lichen))
+  for rock in rocks.shown.items() {
+    covers = points_on_top().map(at => rock.dab_at(at, 0.01).a)
+    colors = rock.top_colors(studio())
+    beside = List.filled_by(covers.size, k => k).filter(k => covers[k] == 0).map(k => colors[k])
+    expect covers.count(cover => cover == 1) >= 4 and name_among(beside) == color_for(lichen)
+  }
+}
+
+// The place on the field where a stone's dab would be, if the stone hasn't stirred.
+pub fn dab_place(id: StoneId, stone: Stone) -> Vec2 {
+  rock = Rock(id, goal_of(stone))
+  rock.place - first_spot(rock.kind).rotate(direction(rock.turn)) * 1.15 * rock.radius
 }

@@ -6,6 +6,7 @@ import graphics { Frame }
 import shading { black, exp, mix, smoothstep, transparent }
 import ../engine { Engine }
 import ../rules/cut { Cut }
+import ../rules/paint { Trail }
 import ../rules/trench { Trench }
 import ./camera { Camera }
 import ./cursor { Cursor }
@@ -18,6 +19,7 @@ import ./section_look
 import ./sky { Sky, develop }
 import ./soil
 import ./terrain { Terrain }
+import ./trails
 import ./trench_look
 import ./weather { Weather }
 
@@ -36,6 +38,7 @@ pub data Outlook {
 // `blur` goes from 0 to 1 as the years fly by too fast to show each season.
 pub type Scene {
   rocks: Rocks,
+  trails: List<Trail>,
   terrain: Terrain,
   flowers: gpu.Buffer<Flower>,
   weather: Weather,
@@ -48,15 +51,17 @@ pub type Scene {
 pub fn Scene.new(engine: Engine) -> Scene {
   Scene {
     rocks: Rocks(engine.stones()),
+    trails: engine.trails(),
     terrain: Terrain(engine.survey()),
     flowers: gpu.Buffer.of(flowers.sown()),
     weather: Weather(),
   }
 }
 
-// Call this when the field has changed.
+// Call this when the field or its paint has changed.
 pub fn Scene.follow(edit self, engine: Engine) {
   @rocks.follow(engine.stones())
+  @trails = engine.trails()
   @terrain.follow(engine.survey())
 }
 
@@ -90,11 +95,15 @@ pub fn Scene.draw(self, canvas: HTMLCanvasElement, outlook: Outlook) {
     fox_look.draw_trail(@fox, edit pass, camera, sky)
     flowers.draw(@flowers, edit pass, camera, maps, sky)
     @rocks.draw(edit pass, camera, sky)
+    painted = @trails.map(trail => trail.stone)
+    @rocks.draw_painted(painted, edit pass, camera, sky)
+    trails.draw(@trails, edit pass, camera)
+    @rocks.draw_dabs(painted, edit pass, camera, sky)
     fox_look.draw(@fox, edit pass, camera, sky)
     @weather.draw(edit pass, camera, sky, outlook.rain)
+    if outlook.cursor is some(shown) { shown.draw(edit pass, sky) }
     if outlook.cut is some(cut) { trench_look.draw(cut.trench, edit pass, camera, 1) }
     if outlook.draft is some(draft) { trench_look.draw(draft, edit pass, camera, 0.5) }
-    if outlook.cursor is some(shown) { shown.draw(edit pass, sky) }
   })
 
   frame.render_to_screen(black, (edit pass) => pass.fill(pixel => {

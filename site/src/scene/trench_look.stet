@@ -33,11 +33,11 @@ fn color_at(at: Vec2, peg: Vec2) -> Rgba {
   is_at_b = at.dot(peg) > 0
   on_peg = if is_at_b { at - peg } else { at + peg }
   if on_peg.length() > peg_radius + 1.5 {
-    return outlined(chalk, distance_to_line(at, -peg, peg) - half_width)
+    return outlined(chalk, distance_to_line(at, -peg, peg) - half_width, 0.92)
   }
 
   letter = if is_at_b { distance_to_b(on_peg) } else { distance_to_a(on_peg) }
-  outlined(amber.mix(ink, saturate(1.4 - letter)), on_peg.length() - peg_radius)
+  outlined(amber.mix(ink, saturate(1.4 - letter)), on_peg.length() - peg_radius, 0.92)
 }
 
 fn distance_to_a(at: Vec2) -> F32 {
