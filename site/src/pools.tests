@@ -1,7 +1,7 @@
 // The pools' shores, read from the page's pixels.
 import math { tau }
-import shading { Vec2, cos, direction }
-import test_tabs
+import shading { Vec2, cos, direction, vec2 }
+import test_tabs { wait }
 import ./engine { first_field }
 import ./looking { colors_at, is_in_view, look, open_field, stones_where, zoom_in, zoomed }
 import ./rules/field { Field }
@@ -86,4 +86,33 @@ test "the pools lie where the water is, and their shores aren't hexagons" {
     expect (center(drawn) - center(water)).length() < 0.75
     expect likeness_to_hexagon(drawn) < 0.25
   }
+}
+
+// Where the opening field's snowbank has just melted. Its mud meets open moss to the south-east.
+const snowbank = vec2(65.3, 39)
+
+fn spread(numbers: [F32]) -> F32 { (numbers.max() else 0) - (numbers.min() else 0) }
+
+test "the mud that meltwater leaves is where the water is, and its edge is ragged and soft" {
+  set_time_limit(10m)
+  (field, tab) = (first_field(), open_field())
+  tab.click("Pause")
+  for key in ["left", "left", "left", "up", "up"] { tab.press("shift+{key}") }
+  zoom = zoom_in(tab, 5)
+
+  // The fox has gone by then.
+  wait(8s)
+  look(tab)
+  var damp = List<F32>(), drawn = List<F32>(), blends = List<F32>()
+  for degrees in 10..=100 by 5 {
+    places =
+      List.filled_by(40, k => snowbank + direction(F32(degrees) * tau / 360) * (3.8 + F32(k) / 10))
+    colors = colors_at(tab, places.map(place => zoomed(place + vec2(12, 8), zoom)))
+    damp.push(F32(places.count(place => field.plots[cell_at(place)].water > 1000)) / 10)
+    drawn.push(F32(colors.count(color => color.r > color.g)) / 10)
+    blends.push(F32(colors.count(color => -12 < color.r - color.g < 14)) / 10)
+  }
+
+  expect (drawn.sum() - damp.sum()).abs() / F32(drawn.size) < 0.5
+  expect spread(drawn) > 1.3 and blends.sum() / F32(blends.size) > 0.5
 }

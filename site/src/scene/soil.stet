@@ -20,9 +20,8 @@ pub fn color_at(place: Vec2, maps: Maps, sky: Sky) -> Rgb {
   (coarse, fine) = (rough(place * 0.22), rough(place * 2.6))
   piece = paving(place * 0.65 + vec2(coarse, fine * 0.35))
   spot = Spot { place, patch: maps.at(place), coarse, fine, piece }
-  mossiness = smoothstep(0.4, 0.6, spot.patch.moss + (spot.fine + spot.coarse - 1) * 0.6)
   surface = spot.mud(sky)
-    .under(spot.moss(sky), mossiness)
+    .under(spot.moss(sky), spot.moss_cover())
     .under(spot.hoar(), spot.hoar_cover() * sky.hoar)
     .under(spot.snow(), spot.snow_cover(sky))
 
@@ -63,6 +62,14 @@ fn Spot.moss(self, sky: Sky) -> Surface {
     color: color * (0.3 + @fine * 0.7 + leaves * 0.45 + smoothstep(0, 0.45, @piece.edge) * 0.25),
     lean: @piece.offset * smoothstep(0, 0.3, @piece.edge) * 0.8,
   }
+}
+
+// Where the moss thins out in the open, mud creeps between its cushions and into the hollows.
+fn Spot.moss_cover(self) -> F32 {
+  fringe = saturate(@patch.moss * (1 - @patch.moss) * 6) * smoothstep(0.4, 0, @patch.stoniness)
+  cushion = (@piece.luck - 0.5) * 0.45 + (min(@piece.edge, 0.5) - 0.25) * 0.6 - @hollow() * 1.5
+  moss = @patch.moss + (@fine + @coarse - 1) * 0.6 + cushion * fringe
+  smoothstep(0.4 - fringe * 0.2, 0.6 + fringe * 0.2, moss)
 }
 
 fn Spot.hoar(self) -> Surface {

@@ -82,10 +82,10 @@ pub fn Terrain.maps(self, edit frame: Frame) -> Maps {
     (edit pass) => {
       pass.fill_with_output(:replace, pixel => {
         patch = patch_at(@patches.items(), pixel.uv * size)
-        water = rounded_water(@patches.items(), pixel.uv * size, patch.water)
+        around = mean_around(@patches.items(), pixel.uv * size)
         Output {
-          color: rgba(patch.frost, water, patch.dome, patch.stoniness),
-          second: rgba(patch.moss, 0, 0, 0),
+          color: rgba(patch.frost, rounded_water(patch, around), patch.dome, patch.stoniness),
+          second: rgba(thinned_moss(patch, around), 0, 0, 0),
         }
       })
     },
@@ -94,15 +94,23 @@ pub fn Terrain.maps(self, edit frame: Frame) -> Maps {
   Maps { levels: maps[0], moss: maps[1] }
 }
 
-// Water gathers in hexagons, as the cells do. The mean of a small circle rounds their corners off.
-// Only poured water gets near the top of its range, and that's round already.
-fn rounded_water(patches: [Patch], place: Vec2, water: F32) -> F32 {
-  var total: F32 = 0
-  for step in 0..5 {
-    total += patch_at(patches, place + direction(F32(step) * tau / 5) * 1.4).water
-  }
+// The mean of a small circle.
+fn mean_around(patches: [Patch], place: Vec2) -> Patch {
+  var total = Patch {}
+  for step in 0..5 { total += patch_at(patches, place + direction(F32(step) * tau / 5) * 1.4) }
+  total / 5
+}
 
-  mix(total / 5, water, smoothstep(0.93, 0.95, water))
+// Water gathers in hexagons, as the cells do, so this rounds their corners off. Only poured water
+// gets near the top of its range, and that's round already.
+fn rounded_water(here: Patch, around: Patch) -> F32 {
+  mix(around.water, here.water, smoothstep(0.93, 0.95, here.water))
+}
+
+// Fresh water ends within a cell, which would cut the moss off like a knife. So in the open it thins
+// out over a few cells. A wall is still a sharp edge.
+fn thinned_moss(here: Patch, around: Patch) -> F32 {
+  mix(mix(around.moss, here.moss, 0.15), here.moss, smoothstep(0.1, 0.5, here.stoniness + around.stoniness))
 }
 
 // Blends the rows above and below a place.
