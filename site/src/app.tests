@@ -439,6 +439,15 @@ test "a dialog explains the toy" {
   expect tab.is_visible("Nobody arranged these stones") and tab.is_visible("Spin the wheel")
   ages = "green after 1 summer, yellow after 5 summers, and orange after 10 summers."
   expect tab.has_text(css("dialog"), ages)
+  for words in [
+    "Drag a trench",
+    "Paint up to 300 stones",
+    "Fill in the trench",
+    "Wash off the paint",
+  ] {
+    expect tab.has_text(css("dialog"), words)
+  }
+
   tab.click("Close")
   expect not tab.is_visible("Nobody arranged these stones")
 }

@@ -2,6 +2,7 @@
 import icons { Icon }
 import widgets/dialog { Dialog }
 import widgets/shortcuts
+import ../rules/paint { most_painted }
 import ../scene/lichen { Hue }
 import ./keys
 
@@ -43,6 +44,18 @@ view Explanation() {
     "yellow after {age_of(:yellow)}, and orange after {age_of(:orange)}. "
     "One move rubs it off. No stone is ever added or lost, "
     "so those that you scatter come from elsewhere in the field."
+  </p>
+  <p>
+    <strong>"Dig"</strong>
+    " to see the frost at work. Drag a trench of up to 6 m, or tap for one of 3 m, "
+    "and a panel shows it from the side. Watch the frost go down under the stones, "
+    "and ice swell the damp soil. Fill it in when you've seen enough."
+  </p>
+  <p>
+    <strong>"Paint"</strong>
+    " up to {most_painted} stones, and hurry the years. An arrow shows how far the frost has "
+    "taken each one, and starts afresh if you move the stone yourself. "
+    "Digging and painting don't disturb the field."
   </p>
   <p>
     "Scroll or pinch to look closer. To look around, drag with the right button or two fingers."
