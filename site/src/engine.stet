@@ -73,6 +73,7 @@ spec fn keeps_frosts_trails_only(before: Engine, after: Engine) -> Bool {
 
 // Returns whether that painted any stone.
 export fn Engine.brush(edit self, from: Vec2, to: Vec2) -> Bool {
+  claim never panics
   claim identical(self, Engine { ..old self, paint: @paint })
   claim only_adds_fresh_dabs((old self).paint.dabs, @paint.dabs, @field.stones.all)
 
@@ -105,7 +106,7 @@ export fn Engine.stones(self) -> List<Stone> {
 }
 
 export fn Engine.cut(self, trench: Trench) -> Cut {
-  claim result.trench == trench
+  claim identical(result.trench, trench)
   claim every core in result.cores { cut.shows_its_cell(core, @field, @paint) }
 
   Cut(trench, @field, @winter_frosts, @paint)

@@ -19,7 +19,7 @@ pub data Cut { trench: Trench, cores: List<Core> }
 // `winter_frosts` has a level for each cell.
 pub fn Cut.new(trench: Trench, field: Field, winter_frosts: [Level], paint: Paint) -> Cut {
   require winter_frosts.size == cell_count
-  claim result.trench == trench
+  claim identical(result.trench, trench)
   claim every core in result.cores { shows_its_cell(core, field, paint) }
 
   cores = trench.crossings().map(crossing => Core {
