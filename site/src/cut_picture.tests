@@ -186,3 +186,38 @@ test "a cut has its dome and its stones' lichen, is mirrored from the other end,
     expect (floor_at(tab, 0.9) - floor_at(tab, 0.1) - way * 30).abs() < 10
   }
 }
+
+// For each core, whether something gray stands where its stone would be.
+fn stones_drawn(tab: BrowserTab, section: Section) -> List<Bool> {
+  layout = Layout(cut_size(tab), section, Vec2.zero())
+  List.filled_by(section.cut.cores.size, k => {
+    color = cut_color(tab, layout.stone_middle(section, k))
+    color.r > 85 and -22 < color.r - color.b < 30 and color.g >= color.b - 14
+  })
+}
+
+test "the cut has the stones that lie there now, after a jumble, a new panel and a new GPU" {
+  set_time_limit(20m)
+  var engine = Engine()
+  (tab, trench) = (open_field(), Trench(vec2(30, 50.5), vec2(130, 50.5)))
+  for key in ["p", "4", "u"] { tab.press(key) }
+  look(tab)
+
+  // This leaves the picture no room at all.
+  tab.resize(300, 200)
+  look(tab)
+  tab.resize(640, 400)
+  tab.click("Fill in")
+  wait(500ms)
+  drag_between(tab, vec2(30, 50.5), vec2(130, 50.5))
+  for key in ["shift+left", "shift+down", "i", "j"] { tab.press(key) }
+  wait(250ms)
+  tab.lose_gpu()
+  wait(10s)
+  look(tab)
+  expect tab.texts(css(".cut strong")) == ["6 m"]
+
+  engine.jumble(Setting {})
+  section = section_of(engine, trench)
+  expect stones_drawn(tab, section) == section.cut.cores.map(core => core.stone is not none)
+}

@@ -6,6 +6,7 @@ import ./looking {
   zoomed,
 }
 import ./rules/lattice { cell_at }
+import ./scene/camera { Camera }
 
 with test_tabs
 
@@ -90,6 +91,29 @@ test "a trench stays on its ground through a pan, a zoom and a jumble" {
   expect has_trench(tab, zoomed(a - vec2(8, 0), zoom), zoomed(b - vec2(8, 0), zoom))
 }
 
+test "a trench stays on its ground when that's tilted" {
+  set_time_limit(10m)
+  (tab, a, b) = (open_with_spade(), vec2(70, 60), vec2(125, 55))
+  drag_between(tab, a, b)
+
+  // The picture dims the downhill side, so this leaves the line uphill.
+  for _ in 0..4 { tab.press("left") }
+  look(tab)
+
+  // These are where the tilted view shows the ends.
+  camera = Camera { window: vec2(640, 400), tilt: vec2(-1, 0) }
+  [seen_a, seen_b] = [a, b].map(end => {
+    var seen = end
+    for _ in 0..20 {
+      seen += end - camera.place_at(pixel_of(seen) / camera.window)
+    }
+
+    seen
+  }) else panic("there are two")
+
+  expect (seen_b - b).length() > 1 and has_line(tab, seen_a, seen_b)
+}
+
 test "a trench that goes off one side of the view shows where it comes back at the other" {
   set_time_limit(10m)
   tab = open_with_spade()
@@ -123,6 +147,10 @@ test "the words follow the frost, and speak only of soil once the stones are swe
   var plots = field_after(38).plots, frost = 0.0
   for cell in crossed { frost += F64(plots[cell].frost) / 100 / F64(crossed.size) }
   expect words_on(tab) == ["3 m", "Frozen: {frost.to_fixed(0)}% in soil"]
+
+  // A cut with no stones is drawn too.
+  look(tab)
+  expect tab.color_at(css(".cut canvas"), 100.0, 90.0).r > 40
   tab.click("Fill in")
   expect tab.count(css(".cut")) == 0
 }

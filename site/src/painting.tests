@@ -1,8 +1,8 @@
 // Painting, as a visitor does it.
 import shading { Vec2, vec2 }
-import test_tabs { BrowserTab, css, wait }
+import test_tabs { BrowserTab, TestColor, css, wait }
 import ./engine { first_field }
-import ./looking { drag_between, field_canvas, middle, open_field, pixel_of }
+import ./looking { colors_at, drag_between, field_canvas, look, middle, open_field, pixel_of }
 import ./rules/field { Field }
 import ./rules/ground { Setting }
 import ./rules/lattice { center_of, way }
@@ -148,4 +148,47 @@ test "a pointer that's held still paints the ground that the keys move under it"
   for _ in 0..5 { tab.press("shift+right") }
   count = stones_along(first_field(), [middle, middle + vec2(20, 0)]).size
   expect tally(tab) == "{count} painted, 0 shifted"
+}
+
+// The picture after five years, with a scatter, a watering and a jumble at set ticks.
+fn picture_after_five_years(is_watched: Bool) -> List<TestColor> {
+  tab = open_field()
+  tab.click("Hurry")
+  for quarter in 0..20 {
+    if is_watched {
+      place = vec2(40 + F32(quarter) * 3, 52)
+      for tool in ["4", "5"] {
+        tab.press(tool)
+        drag_between(tab, place, place + vec2(10, 12))
+        tab.press("u")
+      }
+    }
+
+    if quarter is 2 | 7 | 13 {
+      for key in [if quarter == 7 { "3" } else { "1" }, "u"] { tab.press(key) }
+    }
+
+    if quarter == 5 { tab.press("j") }
+    wait(250ms)
+    if is_watched and quarter % 3 == 1 {
+      for key in ["w", "escape"] { tab.press(key) }
+    }
+  }
+
+  for key in ["p", "1"] { tab.press(key) }
+  tab.point_at(field_canvas(), 320.0, 200.0)
+  wait(5s)
+  look(tab)
+  colors = colors_at(tab, List.filled_by(600, k => center_of(k * 31)))
+  tab.close()
+  colors
+}
+
+test "a visitor who digs and paints ends up with the same picture as one who doesn't" {
+  set_time_limit(20m)
+  (watched, left_alone) = (picture_after_five_years(true), picture_after_five_years(false))
+
+  // The fox has shied from the pointer, so it may cover a place in each picture.
+  expect watched.size > 300
+  expect List.filled_by(watched.size, k => k).count(k => watched[k] != left_alone[k]) <= 4
 }

@@ -97,7 +97,10 @@ pub fn Terrain.maps(self, edit frame: Frame) -> Maps {
 // The mean of a small circle.
 fn mean_around(patches: [Patch], place: Vec2) -> Patch {
   var total = Patch {}
-  for step in 0..5 { total += patch_at(patches, place + direction(F32(step) * tau / 5) * 1.4) }
+  for step in 0..5 {
+    total += patch_at(patches, place + direction(F32(step) * tau / 5) * 1.4)
+  }
+
   total / 5
 }
 
@@ -107,10 +110,14 @@ fn rounded_water(here: Patch, around: Patch) -> F32 {
   mix(around.water, here.water, smoothstep(0.93, 0.95, here.water))
 }
 
-// Fresh water ends within a cell, which would cut the moss off like a knife. So in the open it thins
-// out over a few cells. A wall is still a sharp edge.
+// Fresh water ends within a cell, which would cut the moss off like a knife. So in the open it
+// thins out over a few cells. A wall is still a sharp edge.
 fn thinned_moss(here: Patch, around: Patch) -> F32 {
-  mix(mix(around.moss, here.moss, 0.15), here.moss, smoothstep(0.1, 0.5, here.stoniness + around.stoniness))
+  mix(
+    mix(around.moss, here.moss, 0.15),
+    here.moss,
+    smoothstep(0.1, 0.5, here.stoniness + around.stoniness),
+  )
 }
 
 // Blends the rows above and below a place.
