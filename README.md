@@ -18,13 +18,13 @@ To run it:
 
     stet run      # serves it at http://127.0.0.1:8080
     stet prove    # proves the rules
-    stet test     # takes a few minutes, since it draws in software
+    stet test     # takes about a quarter of an hour, since it draws in software
 
 ## Digging and painting
 
 Both tools only look, and both work while the wheel is paused. Neither is kept over a reload. A cell counts as 10 cm.
 
-**Dig.** A drag lays a straight trench from A, at the press, to B, at the release, cut short at 6 m. A tap, U or a drag under 1 m lays one of 3 m from left to right, centered on the press. A pinch lays none. A new trench replaces the old, and "Fill in" or Escape removes it. It stays on its ground, and may cross the field's sides.
+**Dig.** A drag lays a straight trench from A, at the press, to B, at the release, cut short at 6 m. A tap, U or a drag under 1 m lays one of 3 m from left to right, centered on the press. A pinch lays none. A new trench replaces the old, and "Fill in" or Escape removes it. While the dialog is open, Escape closes only that. It stays on its ground, and may cross the field's sides.
 
 A panel shows the cut, with A at the left, and trails the field by a quarter of a second at most.
 
@@ -52,11 +52,22 @@ These are proved of the field, which is 18,618 cells whose state is kept in whol
 - **Each tool keeps to its own job.** Watering moves no stone and dries no ground, and scattering and sweeping leave the ground as it was. No tool or jumble changes the frost.
 - **No tick, tool or jumble panics.**
 
+There a tool is Scatter, Sweep or Water. These are proved of the other two:
+
+- **Digging and painting only look.** Painting and washing off change nothing but the paint, and making a cut can only read. The field's rules are never handed the paint or the trench.
+- **A cut has what the field has.** Each of its cells has the field's own frost, ice, dome and water, and has a stone just if one lies there, with that stone's lichen and paint. Which cells the line crosses is only tested.
+- **Soil that a cut calls damp heaves whenever it's freezing,** unless it's at its limit, and soil that it calls dry never does.
+- **Only the frost lengthens a trail.** After a use of a tool or a jumble, the same stones are painted. One that's in a new cell has no trail, and any other has the trail that it had. A tick changes neither which stones are painted nor where their trails start.
+- **At most 300 stones are painted, and none twice.** Painting leaves the old dabs and trails as they were, gives a new dab no trail, and never panics. Washing off leaves none. Which stones a stroke reaches, and in what order, is only tested.
+
 The proofs stop at what the engine hands to the picture, one tick or use at a time:
 
 - A frame can hold several ticks or uses. So between frames a stone may go further than one cell, or leave and come back. That counts as a move, so it's bare without seeming to have stirred.
 - The picture eases toward each new height and place, and blends neighboring cells. The drawn domes trail the field by about a quarter of a second at any pace, so at Hurry some of their rise shows in the warm half of the year.
 - A pool is drawn where the water is, but its shore is rounded and bent by a cell or so, to hide the honeycomb.
+- The mud's edge is frayed by a cell or two where it meets open moss, so that meltwater and poured water leave no disc.
+- A cut's surface and frost blend from one cell to the next, so a dome's foot may reach half a cell into dry soil. Its ice doesn't blend, and stops where the damp soil does.
+- A trail goes straight to its new length, while the stone takes a moment to glide there.
 - The stones lie on a low bank of gravel, which follows them in any season. It isn't heave.
 - Behind the domes is a hidden strain, which is the heave spread over the neighbors. It sucks in water and limits the dome's height. It may grow in any season and under dry ground, but it's never drawn and pushes no stone.
 
@@ -72,7 +83,9 @@ These are only tested:
 - That a field still changes after 80 years, from one seed.
 - That the tools and the jumble do anything, where they put stones and water, and what else the wheel, the dish, the keys and the camera do.
 - That the picture keeps the rules too. A still stone shows its lichen in every season. At Play, no drawn dome visibly rises from a second after the air turns warm until the next frost.
-- The rest of the picture. Tests read its pixels to find stones, lichen, domes, moss, mud, pools and their shores, hoar, snow, flowers, flakes, rain, the aurora and the fox. They use a software GPU, and the page hasn't been tried on a real one.
+- Where a gesture lays a trench or paints, the words about both, and that the panel fits windows from 320 by 568 pixels up, either way round.
+- That a cut's picture keeps up with the field, thaws from the top, leans and is mirrored, and that dabs and trails are drawn where they belong.
+- The rest of the picture. Tests read its pixels to find stones, lichen, domes, moss, mud and its edge, pools and their shores, hoar, snow, flowers, flakes, rain, the aurora and the fox. They use a software GPU, and the page hasn't been tried on a real one.
 
 The limits in patterns.tests were met from each of 24 seeds. Those on rings and nets in field.tests are stricter, and only a third to two thirds of seeds meet them, since one missing stone opens a wall. If a change fails only those, compare many seeds before and after it.
 
@@ -82,6 +95,6 @@ Moss, flowers, snow and the fox are only for show, and don't affect the rules.
 
 ## The code
 
-It's in site/src. rules/ has the field and no drawing. There field.stet is the place to start, and laws.stet says what's proved of it. engine.stet runs those rules as Wasm. scene/ draws them, controls/ has what a person touches, and world.stet keeps the field in step with the controls.
+It's in site/src. rules/ has the field and no drawing. There field.stet is the place to start, and laws.stet says what's proved of it. trench.stet, cut.stet and paint.stet have the two tools that only look. engine.stet runs those rules as Wasm. scene/ draws them, controls/ has what a person touches, and world.stet keeps the field in step with the controls.
 
-The page uses Stet's look, icons, dialog, tooltips, shortcuts and gestures. It leaves out extra/zoomable, which is for a picture that has edges and is panned by dragging. This field has no edges, and a drag works the tool.
+The page uses Stet's look, icons, dialog, tooltips, shortcuts and gestures. It leaves out extra/zoomable, which is for a picture that has edges and is panned by dragging. This field has no edges, and a drag works the tool. The cut's panel isn't a dialog's Sheet, which is modal and would stop the controls from working. That the paint has run out isn't a toast, since it has to stay until the paint is washed off.
