@@ -83,7 +83,7 @@ These are only tested:
 - That a field still changes after 80 years, from one seed.
 - That the tools and the jumble do anything, where they put stones and water, and what else the wheel, the dish, the keys and the camera do.
 - That the picture keeps the rules too. A still stone shows its lichen in every season. At Play, no drawn dome visibly rises from a second after the air turns warm until the next frost.
-- Where a gesture lays a trench or paints, the words about both, and that the panel fits windows from 320 by 568 pixels up, either way round.
+- Where a gesture lays a trench or paints, the words about both, and that the panel fits eleven sizes of window, down to 320 by 568 pixels either way up.
 - That a cut's picture keeps up with the field, thaws from the top, leans and is mirrored, and that dabs and trails are drawn where they belong.
 - The rest of the picture. Tests read its pixels to find stones, lichen, domes, moss, mud and its edge, pools and their shores, hoar, snow, flowers, flakes, rain, the aurora and the fox. They use a software GPU, and the page hasn't been tried on a real one.
 
