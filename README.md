@@ -6,7 +6,7 @@ A patch of Arctic ground, seen from above and drawn by WebGPU. Each autumn, fros
 - **Drag the ball** to tilt the ground. Rings stretch on a gentle slope, and become stripes on a steep one.
 - **Turn up the rain** to join the rings into a net. The words by its slider go from "No rain" to "Heavy rain".
 - **Scatter, sweep or water** with the pointer. Scattered stones fly in from elsewhere in the field.
-- **Dig** a trench (key 4) to see the frost from the side, and **paint** stones (key 5) to see where it takes them.
+- **Dig** a trench (key 4) to see the frost from the side, and **paint** stones (key 5) to see where it takes them. **Put them back** (key B) to watch them go again.
 - **Jumble** the whole field, and watch it sort itself again.
 - Scroll or pinch to zoom, and drag with the right button or two fingers to look around.
 - The keys do all of that too, and the ⓘ button lists them. They work a tool in the middle of the view, and do nothing while that list is open.
@@ -38,6 +38,18 @@ A panel shows the cut, with A at the left, and trails the field by a quarter of 
 **Paint.** Each stone whose cell's center comes within 30 cm of the pointer gets a dab, all along a drag. There's paint for 300. They're painted in the order that the pointer reaches them, and nearest first among those that it reaches together. "Wash off" or W removes all paint and trails.
 
 An arrow runs from where a stone was painted to where it lies, by the shortest way. Only the frost lengthens it. If Scatter, Sweep or Jumble moves the stone, its trail starts afresh where it lands. The words count the stones that lie away from their trail's start, and give the longest trail to the nearest 10 cm.
+
+## Putting the painted stones back
+
+"Put back" or B returns the painted stones to where their trails start, at once, at any pace and in any season. They glide there by the shortest way, and arrive bare, with their paint and no trails. A painted stone that hasn't shifted is left alone. The frost then works on them as on any other stone.
+
+It only moves stones, so the ground, the date, the pace, the slope, the rain, the chosen tool, the view and the trench stay as they are. It doesn't undo Scatter, Sweep or Jumble, since those start a trail afresh. The button shows whenever "Wash off" does. While no stone has shifted, it's disabled and B does nothing. Holding B down counts as one press.
+
+No two stones can share a cell, and the ticket didn't say what happens when a start is taken. These were decided here:
+
+- **An unpainted stone that lies on a start is nudged aside,** to the nearest soil that's left, and so is bare. No other unpainted stone moves.
+- **Two trails can start in one cell,** if a stone was painted, or landed, where another had been. A stone that hasn't shifted keeps that cell, and otherwise the one that was painted first gets it. The other goes to the nearest soil that's left, and its trail starts afresh there. If that's where it already lies, it keeps its lichen.
+- The painted stones are all lifted at once, so one that lies on another's start is never in the way unless it's its own start too.
 
 ## Its rules
 
