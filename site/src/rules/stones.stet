@@ -59,6 +59,25 @@ pub fn Stones.move_all(edit self, goals: [Cell]) {
   for id in 0..stone_count { @move(id, goals[id]) }
 }
 
+// Lifts all the stones and lays each on its goal, so one may take a cell that another is leaving.
+pub fn Stones.move_at_once(edit self, goals: [Cell]) {
+  proved require gives_each_stone_a_cell(goals)
+  claim every id in 0..stone_count { @all[id].cell == goals[id] }
+  claim only_moved_stones_are_rubbed_bare(old self, self, 0)
+
+  @is_stony = List.filled(cell_count, false)
+  for id, goal in goals {
+    @is_stony[goal] = true
+    if goal != @all[id].cell { @all[id] = Stone { cell: goal } }
+  }
+}
+
+pub spec fn gives_each_stone_a_cell(goals: [Cell]) -> Bool {
+  goals.size == stone_count and every a in 0..stone_count {
+    every b in 0..stone_count { a == b or goals[a] != goals[b] }
+  }
+}
+
 // Throws the stones all over the field. A stone can't land on another, so it takes a few throws of
 // each before no trace of the old pattern is left.
 pub fn Stones.jumble(edit self, edit rng: Rng) {

@@ -15,6 +15,18 @@ test "a stone that's pushed against another stays, and keeps its lichen" {
   expect stones.all[7] == Stone { cell: 7, lichen: 1 }
 }
 
+test "stones that move at once can take each other's cells, and only they lose their lichen" {
+  var stones = Stones()
+  stones.grow_lichen()
+  var goals = stones.all.map(stone => stone.cell)
+  (goals[1], goals[2], goals[3], goals[4]) = (2, 1, 4, 9000)
+  stones.move_at_once(goals)
+  expect stones.all[..6].map(stone => (Int(stone.cell), Int(stone.lichen)))
+    == [(0, 1), (2, 0), (1, 0), (4, 0), (9000, 0), (5, 1)]
+  expect stones.is_stony[9000] and not stones.is_stony[3]
+  expect stones.is_stony.count(stony => stony) == stone_count
+}
+
 test "jumbling spreads the stones evenly" {
   var stones = Stones(), rng = random.new(1)
   stones.jumble(edit rng)
