@@ -74,3 +74,6 @@ test "the words count the stones that have shifted, and measure the farthest by 
   expect describe([short, still]) == "2 painted, 1 shifted, farthest 20 cm"
   expect describe([short, still, over_side]) == "3 painted, 2 shifted, farthest 30 cm"
 }
+
+// Paint for a test that chooses its own starts.
+pub fn paint_of(dabs: [Dab]) -> Paint { Paint { dabs } }
