@@ -6,8 +6,11 @@ import ./rules/field { Field }
 import ./rules/ground { Setting }
 import ./rules/lattice { cell_count }
 import ./rules/laws
-import ./rules/paint { Paint, Trail, only_adds_fresh_dabs, restarts_just_the_moved }
+import ./rules/paint {
+  Paint, Trail, leaves_no_trail, only_adds_fresh_dabs, restarts_just_the_moved,
+}
 import ./rules/plot { Level, full }
+import ./rules/putting_back { returns_the_painted }
 import ./rules/seasons { ticks_in_year }
 import ./rules/stones { Stone }
 import ./rules/tools { Tool }
@@ -87,6 +90,24 @@ export fn Engine.wash_off(edit self) {
   claim @paint.dabs.is_empty()
 
   @paint = Paint()
+}
+
+export fn Engine.put_back(edit self) {
+  spec dabs = (old self).paint.dabs
+  spec were = (old self).field.stones.all
+  claim never panics
+  claim laws.only_stones_move(old @field, @field) and @winter_frosts == old @winter_frosts
+  claim returns_the_painted(dabs, were, @field.stones.all.map(stone => stone.cell))
+  claim leaves_no_trail(dabs, @paint.dabs, @field.stones.all)
+
+  // Whatever the rule for making way says, a second press in a row does nothing, and nor does one
+  // that comes after a hand has moved all the painted stones.
+  claim if dabs.all(dab => were[dab.stone].cell == dab.start) {
+    @field.stones.all == were and @paint.dabs == dabs
+  }
+
+  @field.move_stones(putting_back.goals(@field.stones, @paint))
+  @paint.restart_all(@field.stones.all)
 }
 
 export fn Engine.trails(self) -> List<Trail> {

@@ -66,6 +66,63 @@ test "a stone that a hand moves keeps its paint and loses its trail, and no othe
   }
 }
 
+test "putting back returns each stone in any season, and moves no other that isn't in the way" {
+  set_time_limit(5m)
+  var engine = ten_years_after_painting(vec2(50, 0)), nudges = 0
+  for _ in 0..4 {
+    for _ in 0..ticks_in_year + 24 { engine.step(Setting { rain: 100 }) }
+    (before, trails) = (copy engine.field, engine.trails())
+    engine.put_back()
+    expect trails.any(trail => trail.has_shifted())
+    expect engine.trails() == trails.map(trail => Trail { ..trail, end: trail.start })
+    expect engine.field.plots == before.plots and engine.field.tick == before.tick
+    for id, stone in engine.stones() {
+      was = before.stones.all[id]
+      expect stone == was or (stone.cell != was.cell and stone.lichen == 0)
+      if trails.any(trail => trail.stone == id) { continue }
+      expect (stone != was) == trails.any(trail => trail.start == was.cell)
+      expect lattice.way(center_of(was.cell), center_of(stone.cell)).length() < 3
+      nudges += Int(stone != was)
+    }
+  }
+
+  expect nudges > 5
+}
+
+test "a stone that's painted on another's start keeps it, and the other starts afresh nearby" {
+  set_time_limit(5m)
+  var engine = ten_years_after_painting(vec2(55, 50))
+  first = engine.trails()
+  expect engine.brush(vec2(55, 50), vec2(105, 50))
+  (before, newcomers) = (engine.stones(), engine.trails()[first.size..])
+  engine.put_back()
+  after = engine.trails()
+  expect after[first.size..] == newcomers
+    and newcomers.all(trail => engine.stones()[trail.stone] == before[trail.stone])
+  expect first.any(trail => newcomers.any(other => other.start == trail.start))
+  for k, was in first {
+    expect after[k].stone == was.stone and not after[k].has_shifted()
+    expect (after[k].start != was.start) == newcomers.any(other => other.start == was.start)
+    expect Trail { ..was, end: after[k].end }.way().length() < 3
+  }
+}
+
+test "putting back takes a stone to where a hand last left it" {
+  set_time_limit(5m)
+  var engine = ten_years_after_painting(vec2(55, 50))
+  before = engine.trails()
+  for k in [0, 30, 60] { engine.use(:sweep, center_of(before[k].end)) }
+  for k in 0..100 { engine.use(:scatter, vec2(F32(k * 7), 20)) }
+  moved = engine.trails().filter(trail => not before.has(trail))
+  engine.put_back()
+  expect moved.size > 10 and moved.all(trail => engine.trails().has(trail))
+
+  engine.jumble(Setting {})
+  jumbled = engine.stones()
+  engine.put_back()
+  expect engine.stones() == jumbled
+}
+
 // Five years, with a scatter, a watering and a jumble at set ticks.
 fn five_years(is_watched: Bool) -> Field {
   var engine = Engine()

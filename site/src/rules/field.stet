@@ -7,7 +7,7 @@ import ./laws
 import ./plot { Plot, full }
 import ./seasons { Tick, temperature, ticks_in_year }
 import ./sorting
-import ./stones { Stones }
+import ./stones { Stones, gives_each_stone_a_cell }
 import ./tools { Tool }
 
 pub type Field {
@@ -70,6 +70,15 @@ pub fn Field.jumble(edit self, setting: Setting) {
 
   @stones.jumble(edit @rng)
   @plots = @plots.map(plot => Plot { frost: plot.frost, water: setting.usual_water() })
+}
+
+pub fn Field.move_stones(edit self, goals: [Cell]) {
+  proved require gives_each_stone_a_cell(goals)
+  claim identical(self, Field { ..old self, stones: @stones })
+  claim laws.only_stones_move(old self, self)
+  claim every id, stone in @stones.all { stone.cell == goals[id] }
+
+  @stones.move_at_once(goals)
 }
 
 fn soak(edit plots: [Plot], place: Vec2) {

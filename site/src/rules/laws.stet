@@ -1,5 +1,5 @@
-// What a tick, a tool and a jumble may do to the field, for the claims in field.stet and
-// engine.stet. The rule that stones and soil only trade places is on the type Stones.
+// What a tick, a tool, a jumble and putting back may do to the field, for the claims in field.stet
+// and engine.stet. The rule that stones and soil only trade places is on the type Stones.
 import ./field { Field }
 import ./ground { stones_freeze_deepest }
 import ./lattice { are_neighbors, cell_count }
@@ -33,6 +33,13 @@ pub spec fn is_lawful_jumble(before: Field, after: Field) -> Bool {
   after.tick == before.tick
     and after.plots.all(plot => plot.heave == 0 and plot.dome == 0)
     and (every cell in 0..cell_count { after.plots[cell].frost == before.plots[cell].frost })
+    and still_stones_keep_lichen(before.stones, after.stones)
+    and only_moved_stones_are_rubbed_bare(before.stones, after.stones, 0)
+}
+
+pub spec fn only_stones_move(before: Field, after: Field) -> Bool {
+  after.tick == before.tick
+    and after.plots == before.plots
     and still_stones_keep_lichen(before.stones, after.stones)
     and only_moved_stones_are_rubbed_bare(before.stones, after.stones, 0)
 }

@@ -101,6 +101,23 @@ pub spec fn restarts_just_the_moved(
   }
 }
 
+// Call this after the stones are put back, since one that couldn't have its start needs a new one.
+pub fn Paint.restart_all(edit self, stones: [Stone]) {
+  require stones.size == stone_count
+  claim leaves_no_trail((old self).dabs, @dabs, stones)
+
+  for edit dab in @dabs { dab.start = stones[dab.stone].cell }
+}
+
+// The same stones are painted, and each lies on its start.
+pub spec fn leaves_no_trail(was: [Dab], now: [Dab], stones: [Stone]) -> Bool {
+  require stones.size == stone_count
+
+  now.size == was.size and every k, dab in was {
+    now[k] == Dab { stone: dab.stone, start: stones[dab.stone].cell }
+  }
+}
+
 // `end` is where the stone lies.
 pub data Trail { stone: StoneId, start: Cell, end: Cell }
 
