@@ -47,7 +47,7 @@ main > canvas { position: fixed; inset: 0; width: 100%; height: 100%; touch-acti
 .bar button:hover { background: rgb(255 255 255 / 0.12); }
 .bar button[aria-pressed="true"] { background: #e8b04a; color: #141a1c; }
 .controls button.pill { flex: none; min-height: 30px; height: 30px; padding: 0 12px; border: 0; border-radius: 99px; background: rgb(255 255 255 / 0.14); font-size: inherit; }
-.controls button.pill:hover { background: rgb(255 255 255 / 0.24); }
+.controls button.pill:enabled:hover { background: rgb(255 255 255 / 0.24); }
 
 .notice { position: fixed; top: 40%; left: 50%; translate: -50%; padding: 1em 1.5em; border-radius: 12px; color: white; }
 

@@ -79,7 +79,7 @@ test "a second after the air turns warm, the domes have stopped coming through t
   expect swept > 50 and colors_at(tab, domes).count(color => color.b < 180) < swept * 11 / 10
 }
 
-fn date_on(tab: BrowserTab) -> List<Text> { tab.texts(css(".hub > *")) }
+pub fn date_on(tab: BrowserTab) -> List<Text> { tab.texts(css(".hub > *")) }
 
 test "the buttons pause and hurry the years, and dragging the wheel brings the winter" {
   set_time_limit(5m)
@@ -378,7 +378,7 @@ test "a long press of P pauses" {
   expect tab.attribute("Pause", "aria-pressed") == "true"
 }
 
-fn lit_pace(tab: BrowserTab) -> Str? {
+pub fn lit_pace(tab: BrowserTab) -> Str? {
   ["Pause", "Play", "Hurry"].first_where(pace => tab.attribute(pace, "aria-pressed") == "true")
 }
 

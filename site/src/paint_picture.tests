@@ -15,11 +15,11 @@ import ./scene/section_look { Layout }
 
 with test_tabs
 
-fn is_paint(color: TestColor) -> Bool { color.r < 130 and color.g > 205 and color.b > 225 }
+pub fn is_paint(color: TestColor) -> Bool { color.r < 130 and color.g > 205 and color.b > 225 }
 
 // Whether each stone in the cut has a dab, and then whether it should.
-fn dabs_in_cut(tab: BrowserTab, engine: Engine, painted: [Int]) -> List<(Bool, Bool)> {
-  section = Section(engine.cut(Trench(middle, middle)))
+pub fn dabs_in_cut(tab: BrowserTab, engine: Engine, painted: [Int], center: Vec2 = middle) -> List<(Bool, Bool)> {
+  section = Section(engine.cut(Trench(center, center)))
   layout = Layout(cut_size(tab), section, Vec2.zero())
   var found = List<(Bool, Bool)>()
   for k, core in section.cut.cores {
@@ -69,7 +69,7 @@ test "just the painted stones have dabs, in the field and the cut, in every seas
   }
 }
 
-fn is_ink(color: TestColor) -> Bool { color.b > 195 and color.b > color.r + 90 }
+pub fn is_ink(color: TestColor) -> Bool { color.b > 195 and color.b > color.r + 90 }
 
 // The top of the field is in the middle of this view.
 const top_side = vec2(48.25, -1.77)

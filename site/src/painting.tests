@@ -10,14 +10,14 @@ import ./rules/stones { stone_count }
 
 with test_tabs
 
-fn open_with_paint() -> BrowserTab {
+pub fn open_with_paint() -> BrowserTab {
   tab = open_field()
   for key in ["p", "5"] { tab.press(key) }
   tab
 }
 
 // The words in the next frame.
-fn tally(tab: BrowserTab) -> Text {
+pub fn tally(tab: BrowserTab) -> Text {
   wait(250ms)
   tab.texts(css(".tally p")).join(" ").trim()
 }

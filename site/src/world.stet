@@ -41,14 +41,24 @@ fn cursor_now() -> Cursor? {
 
 // Returns whether the field or its paint has changed, as the methods below do.
 pub fn World.advance(edit self, seconds: F64) -> Bool {
-  has_changed =
-    @jumble_if_asked() | @use_tap() | @use_held_tool(seconds) | @use_paint() | @pass_time(seconds)
+  has_changed = @put_back_if_asked()
+    | @jumble_if_asked()
+    | @use_tap()
+    | @use_held_tool(seconds)
+    | @use_paint()
+    | @pass_time(seconds)
   if has_changed { brush.show(@engine.trails()) }
   if dig.trench is some(trench) and (has_changed or dig.latest_cut?.trench != trench) {
     dig.show(@engine.cut(trench))
   }
 
   has_changed
+}
+
+fn World.put_back_if_asked(edit self) -> Bool {
+  if not brush.take_put_back() { return false }
+  @engine.put_back()
+  true
 }
 
 fn World.jumble_if_asked(edit self) -> Bool {

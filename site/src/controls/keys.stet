@@ -11,6 +11,7 @@ pub type Action =
   | choose(Gear)
   | use_tool
   | fill_in
+  | put_back
   | wash_off
   | jumble
   | pause
@@ -27,6 +28,7 @@ pub const commands: List<Command<Action>> = [
   Command { id: Action.choose(:paint), label: "Choose Paint", keys: "5" },
   Command { id: Action.use_tool, label: "Use the tool in the middle of the view", keys: "u" },
   Command { id: Action.fill_in, label: "Fill in the trench", keys: "escape" },
+  Command { id: Action.put_back, label: "Put the painted stones back", keys: "b" },
   Command { id: Action.wash_off, label: "Wash off the paint", keys: "w" },
   Command { id: Action.jumble, label: "Jumble the field", keys: "j" },
   Command { id: Action.spin, label: "Spin the wheel", keys: "s" },
@@ -52,6 +54,8 @@ pub fn press(event: KeyEvent) {
     :use_tool => hand.tap_at(viewport.middle, viewport.camera())
     // The trench's panel has heard it already.
     :fill_in => return
+    :put_back if event.repeat => return
+    :put_back => brush.put_back()
     :wash_off => brush.wash_off()
     :jumble => hand.jumble()
     :pause if event.repeat => return

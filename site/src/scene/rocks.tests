@@ -130,3 +130,15 @@ pub fn dab_place(id: StoneId, stone: Stone) -> Vec2 {
   rock = Rock(id, goal_of(stone))
   rock.place - first_spot(rock.kind).rotate(direction(rock.turn)) * 1.15 * rock.radius
 }
+
+// Where one rock is drawn in each frame of the two seconds after the stones move.
+pub fn path_of(id: StoneId, before: [Stone], after: [Stone]) -> List<Vec2> {
+  var rocks = Rocks(before), path = List<Vec2>()
+  rocks.follow(after)
+  for _ in 0..60 {
+    rocks.glide(1.0 / 30)
+    path.push(rocks.shown.items()[id].place)
+  }
+
+  path
+}
