@@ -442,6 +442,7 @@ test "a dialog explains the toy" {
   for words in [
     "Drag a trench",
     "Paint up to 300 stones",
+    "Put back returns the painted stones",
     "Fill in the trench",
     "Wash off the paint",
   ] {

@@ -284,3 +284,25 @@ test "the longest words and both buttons fit a phone, and the buttons stay put a
     expect tab.bounding_box("Put back").x == left
   }
 }
+
+test "the dialog lists B, which does nothing while it's open, and then both buttons fit a phone" {
+  set_time_limit(20m)
+  var visit = Visit(0, -1)
+  tab = visit.tab
+  visit.hurry(10)
+  tab.click("How it works")
+  labels = tab.texts(css("dialog dt"))
+  row = labels.find("Put the painted stones back") else panic("it's listed")
+  expect tab.texts(css("dialog dd"))[row] == "B"
+  tab.press("b")
+  wait(250ms)
+  tab.click("Close")
+  expect tally(tab) == "3 painted, 3 shifted, farthest 30 cm"
+
+  for (width, height) in [(320, 568), (568, 320)] {
+    expect_words_and_buttons_to_fit(tab, width, height)
+  }
+
+  tab.press("b")
+  expect tally(tab) == "3 painted, 0 shifted"
+}

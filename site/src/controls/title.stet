@@ -58,6 +58,12 @@ view Explanation() {
     "Digging and painting don't disturb the field."
   </p>
   <p>
+    <strong>"Put back"</strong>
+    " returns the painted stones to where their arrows start, so that you can watch them go again, "
+    "on a slope or in heavier rain. Those that move arrive bare, and nudge any unpainted stone "
+    "out of their way. If two share a start, one settles nearby."
+  </p>
+  <p>
     "Scroll or pinch to look closer. To look around, drag with the right button or two fingers."
   </p>
 }
