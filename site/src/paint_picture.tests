@@ -18,7 +18,12 @@ with test_tabs
 pub fn is_paint(color: TestColor) -> Bool { color.r < 130 and color.g > 205 and color.b > 225 }
 
 // Whether each stone in the cut has a dab, and then whether it should.
-pub fn dabs_in_cut(tab: BrowserTab, engine: Engine, painted: [Int], center: Vec2 = middle) -> List<(Bool, Bool)> {
+pub fn dabs_in_cut(
+  tab: BrowserTab,
+  engine: Engine,
+  painted: [Int],
+  center: Vec2 = middle,
+) -> List<(Bool, Bool)> {
   section = Section(engine.cut(Trench(center, center)))
   layout = Layout(cut_size(tab), section, Vec2.zero())
   var found = List<(Bool, Bool)>()

@@ -67,6 +67,13 @@ pub fn Stones.move_at_once(edit self, goals: [Cell]) {
 
   @is_stony = List.filled(cell_count, false)
   for id, goal in goals {
+    invariant @is_stony.count(stony => stony) == id
+    invariant @is_stony.count(stony => not stony) == cell_count - id
+    invariant every k in 0..stone_count { @is_stony[goals[k]] == (k < id) }
+    invariant every k, before in old @all {
+      @all[k] == if k < id and goals[k] != before.cell { Stone { cell: goals[k] } } else { before }
+    }
+
     @is_stony[goal] = true
     if goal != @all[id].cell { @all[id] = Stone { cell: goal } }
   }
