@@ -48,8 +48,8 @@ fn wish_of(id: StoneId, stones: Stones, paint: Paint) -> Wish {
 // Of the stones whose trails start in a cell, the one that gets it.
 fn heir_to(cell: Cell, stones: Stones, dabs: [Dab]) -> StoneId? {
   first = try dabs.first_where(dab => dab.start == cell)
-  (dabs.first_where(dab => dab.start == cell and stones.all[dab.stone].cell == cell)
-    else first).stone
+  unshifted = dabs.first_where(dab => dab.start == cell and stones.all[dab.stone].cell == cell)
+  (unshifted else first).stone
 }
 
 // Each stone whose wish isn't granted gets the nearest cell that's left.
@@ -79,10 +79,8 @@ fn settle(wishes: [Wish]) -> List<Cell> {
   strides = strides_by_length()
   for id, wish in wishes {
     invariant is_taken.count(taken => not taken) >= cell_count - stone_count - id
-    invariant every k, other in wishes {
-      if other.is_granted { cells[k] == other.cell }
-    }
 
+    // The stones that have their cells so far have one each.
     invariant every a in 0..stone_count {
       if a < id or wishes[a].is_granted {
         is_taken[cells[a]] and every b in 0..stone_count {
@@ -113,6 +111,7 @@ fn nearest_left(cell: Cell, strides: [Cell], is_taken: [Bool]) -> Cell {
   claim never panics
   claim not is_taken[result]
 
+  // Some stride leads to a cell that's left, so the search can't fail.
   spec left = is_taken.find(false) else 0
   prove strides.has((left - cell).floor_mod(cell_count))
   shortest = strides.first_where(stride => not is_taken[(cell + stride) % cell_count])
