@@ -245,6 +245,20 @@ test "B works once while the years hurry by, even if it's held, and they go on h
   expect tally(tab) == paint.describe(visit.engine.trails()) and not tab.is_disabled("Put back")
 }
 
+test "B changes no control, on a slope and in heavy rain" {
+  set_time_limit(20m)
+  var visit = Visit(0, -1)
+  tab = visit.tab
+  visit.hurry(10)
+  for key in ["left", "left", "3"] { tab.press(key) }
+  tab.type("Rain", "100")
+  others = css(".land, .calendar, .tools [aria-pressed=true]")
+  before = tab.texts(others)
+  tab.press("b")
+  expect tally(tab) == "3 painted, 0 shifted"
+  expect tab.texts(others) == before and tab.is_visible("Heavy rain") and not tab.is_visible("Flat")
+}
+
 test "B does nothing straight after W, even in the same frame" {
   set_time_limit(20m)
   var visit = Visit(0, -1)
