@@ -45,11 +45,10 @@ An arrow runs from where a stone was painted to where it lies, by the shortest w
 
 It only moves stones, so the ground, the date, the pace, the slope, the rain, the chosen tool, the view and the trench stay as they are. It doesn't undo Scatter, Sweep or Jumble, since those start a trail afresh. The button shows whenever "Wash off" does. While no stone has shifted, it's disabled and B does nothing. Holding B down counts as one press.
 
-No two stones can share a cell, and the ticket didn't say what happens when a start is taken. These were decided here:
+The painted stones are all lifted at once, so those that lie on each other's starts all get back. But no two stones can share a cell, so some may have to make way:
 
 - **An unpainted stone that lies on a start is nudged aside,** to the nearest soil that's left, and so is bare. No other unpainted stone moves.
 - **Two trails can start in one cell,** if a stone was painted, or landed, where another had been. A stone that hasn't shifted keeps that cell, and otherwise the one that was painted first gets it. The other goes to the nearest soil that's left, and its trail starts afresh there. If that's where it already lies, it keeps its lichen.
-- The painted stones are all lifted at once, so one that lies on another's start is never in the way unless it's its own start too.
 
 ## Its rules
 
@@ -71,6 +70,14 @@ There a tool is Scatter, Sweep or Water. These are proved of the other two:
 - **Soil that a cut calls damp heaves whenever it's freezing,** unless it's at its limit, and soil that it calls dry never does.
 - **Only the frost lengthens a trail.** After a use of a tool or a jumble, the same stones are painted. One that's in a new cell has no trail, and any other has the trail that it had. A tick changes neither which stones are painted nor where their trails start.
 - **At most 300 stones are painted, and none twice.** Painting leaves the old dabs and trails as they were, gives a new dab no trail, and never panics. Washing off leaves none. Which stones a stroke reaches, and in what order, is only tested.
+
+These are proved of putting back:
+
+- **It only moves stones.** The frost, ice, domes, water and time of year are as they were. There are still 5,600 stones, each in a cell of its own. One that's in a new cell is bare, and any other has the lichen that it had.
+- **Each painted stone ends on its start,** unless another whose trail starts in the same cell has it, and that one hadn't shifted or was painted first. One that hadn't shifted stays where it is.
+- **An unpainted stone moves just if it lay on a start.** That a stone which makes way goes to the nearest soil is only tested.
+- **The same stones are painted afterward,** and none has a trail.
+- **It moves nothing if no stone has shifted,** and it never panics.
 
 The proofs stop at what the engine hands to the picture, one tick or use at a time:
 
@@ -97,6 +104,7 @@ These are only tested:
 - That the picture keeps the rules too. A still stone shows its lichen in every season. At Play, no drawn dome visibly rises from a second after the air turns warm until the next frost.
 - Where a gesture lays a trench or paints, the words about both, and that the panel fits eleven sizes of window, down to 320 by 568 pixels either way up.
 - That a cut's picture keeps up with the field, thaws from the top, leans and is mirrored, and that dabs and trails are drawn where they belong.
+- When "Put back" and B work, and that they leave the year, the pace, the slope, the rain, the chosen tool, the view and the trench alone. Also that a stone glides back the short way, that the arrows, the words and the cut follow, and that both buttons fit a phone and keep still as the words change.
 - The rest of the picture. Tests read its pixels to find stones, lichen, domes, moss, mud and its edge, pools and their shores, hoar, snow, flowers, flakes, rain, the aurora and the fox. They use a software GPU, and the page hasn't been tried on a real one.
 
 The limits in patterns.tests were met from each of 24 seeds. Those on rings and nets in field.tests are stricter, and only a third to two thirds of seeds meet them, since one missing stone opens a wall. If a change fails only those, compare many seeds before and after it.
@@ -107,6 +115,6 @@ Moss, flowers, snow and the fox are only for show, and don't affect the rules.
 
 ## The code
 
-It's in site/src. rules/ has the field and no drawing. There field.stet is the place to start, and laws.stet says what's proved of it. trench.stet, cut.stet and paint.stet have the two tools that only look. engine.stet runs those rules as Wasm. scene/ draws them, controls/ has what a person touches, and world.stet keeps the field in step with the controls.
+It's in site/src. rules/ has the field and no drawing. There field.stet is the place to start, and laws.stet says what's proved of it. trench.stet, cut.stet and paint.stet have the two tools that only look, and putting_back.stet chooses where each stone goes when the painted ones are put back. engine.stet runs those rules as Wasm. scene/ draws them, controls/ has what a person touches, and world.stet keeps the field in step with the controls.
 
 The page uses Stet's look, icons, dialog, tooltips, shortcuts and gestures. It leaves out extra/zoomable, which is for a picture that has edges and is panned by dragging. This field has no edges, and a drag works the tool. The cut's panel isn't a dialog's Sheet, which is modal and would stop the controls from working. That the paint has run out isn't a toast, since it has to stay until the paint is washed off.
