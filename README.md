@@ -52,7 +52,7 @@ The painted stones are all lifted at once, so those that lie on each other's sta
 
 ## Its rules
 
-These are proved of the field, which is 18,618 cells whose state is kept in whole numbers. They hold for any slope and any rain, and a tick is the one that the page runs, 96 times a year.
+These are proved of the field, which is 18,618 cells whose state is kept in whole numbers. They hold for any slope and any rain. A tick is one step of the field, and a year has 96. A tool here is Scatter, Sweep or Water.
 
 - **Stones and soil only trade places.** There are always 5,600 stony cells and 13,018 of soil, and no two stones share a cell, whatever the frost or a hand does.
 - **Ground heaves only where it's damp and freezing.** A cell's ice swells, and its dome rises, only if its water is above the damp level, the air is below zero and its frost is going deeper. There the ice does swell, unless it's at its limit. Neither grows in the warm half of the year, or because of a tool or a jumble.
@@ -63,23 +63,25 @@ These are proved of the field, which is 18,618 cells whose state is kept in whol
 - **Each tool keeps to its own job.** Watering moves no stone and dries no ground, and scattering and sweeping leave the ground as it was. No tool or jumble changes the frost.
 - **No tick, tool or jumble panics.**
 
-There a tool is Scatter, Sweep or Water. These are proved of the other two:
+These are proved of Dig and Paint:
 
-- **Digging and painting only look.** Painting and washing off change nothing but the paint, and making a cut can only read. The field's rules are never handed the paint or the trench.
-- **A cut has what the field has.** Each of its cells has the field's own frost, ice, dome and water, and has a stone just if one lies there, with that stone's lichen and paint. Which cells the line crosses is only tested.
-- **Soil that a cut calls damp heaves whenever it's freezing,** unless it's at its limit, and soil that it calls dry never does.
+- **Digging and painting only look.** Painting and washing off change nothing but the paint, and making a cut changes nothing. That the field then runs just as it would have without them, until you put stones back, is only tested.
+- **A cut has what the field has.** Each of its cells has the field's own frost, ice, dome and water, and the stone that lies there, if any, with its lichen and paint. Which cells the line crosses is only tested.
+- **Soil that a cut calls damp heaves whenever it's freezing,** unless its ice is at its limit, and soil that it calls dry never does.
 - **Only the frost lengthens a trail.** After a use of a tool or a jumble, the same stones are painted. One that's in a new cell has no trail, and any other has the trail that it had. A tick changes neither which stones are painted nor where their trails start.
 - **At most 300 stones are painted, and none twice.** Painting leaves the old dabs and trails as they were, gives a new dab no trail, and never panics. Washing off leaves none. Which stones a stroke reaches, and in what order, is only tested.
 
 These are proved of putting back:
 
 - **It only moves stones.** The frost, ice, domes, water and time of year are as they were. There are still 5,600 stones, each in a cell of its own. One that's in a new cell is bare, and any other has the lichen that it had.
-- **Each painted stone ends on its start,** unless another whose trail starts in the same cell has it, and that one hadn't shifted or was painted first. One that hadn't shifted stays where it is.
-- **An unpainted stone moves just if it lay on a start.** That a stone which makes way goes to the nearest soil is only tested.
+- **Each painted stone ends on its start, unless it shares that start.** It gives way only to a painted stone that hadn't shifted, or was painted before it. One that hadn't shifted stays where it is.
+- **An unpainted stone that lay on a start moves,** and no other unpainted stone does.
 - **The same stones are painted afterward,** and none has a trail.
 - **It moves nothing if no stone has shifted,** and it never panics.
 
-The proofs stop at what the engine hands to the picture, one tick or use at a time:
+A stone that gives way, painted or not, is proved to get a cell of its own. That this is the nearest soil is only tested.
+
+All of those proofs are about the engine, one tick or use at a time. They reach as far as the stones, domes, trails and cut that it hands to the picture. That each press reaches the engine as it should, and that the picture gets the right frost and water, is only tested. What you see also differs from the field in these ways:
 
 - A frame can hold several ticks or uses. So between frames a stone may go further than one cell, or leave and come back. That counts as a move, so it's bare without seeming to have stirred.
 - The picture eases toward each new height and place, and blends neighboring cells. The drawn domes trail the field by about a quarter of a second at any pace, so at Hurry some of their rise shows in the warm half of the year.
@@ -92,7 +94,7 @@ The proofs stop at what the engine hands to the picture, one tick or use at a ti
 
 Of the picture, it's proved that the color chosen for a stone's lichen follows the ages above, and that a stone with more lichen never gets a younger one. That it's drawn in that color is only tested, on each of the 5,600 rocks. The light still tints it, most of all under the aurora.
 
-Of the controls, it's proved that P chooses Play only for a wheel that's standing, and otherwise chooses Pause and takes all of the wheel's speed away. That the wheel then stays put is only tested.
+Of the controls, it's proved that P chooses Play if the wheel is paused and standing, and otherwise chooses Pause and takes all of the wheel's speed away. That the wheel then stays put is only tested.
 
 These are only tested:
 
