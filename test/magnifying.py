@@ -1,0 +1,51 @@
+#!/usr/bin/env -S python3 -B
+"""Fingers never magnify the page, which could leave its controls out of reach."""
+from chromium import expect, open_field
+
+
+def magnification(tab):
+    tab.settle()
+    return tab.evaluate("visualViewport.scale")
+
+
+def spread_on(tab, selector):
+    x, y = tab.point_in(selector)
+    tab.touch(((x - 20, y), (x - 100, y)), ((x + 20, y), (x + 100, y)))
+
+
+def spreading_on_the_controls(tab):
+    for selector in [".cut canvas", ".title", ".tools"]:
+        spread_on(tab, selector)
+        expect(magnification(tab), 1, f"a pinch on {selector}")
+    expect(tab.read(".cut strong"), "3.7 m", "the trench")
+
+
+def one_finger_sets_the_rain(tab):
+    tab.touch((tab.point_in("input"), tab.point_in("input", across=1.5)))
+    expect(tab.read("input", "value"), "100", "the rain")
+
+
+def spreading_on_the_dialog(tab):
+    spread_on(tab, "dialog")
+    expect(magnification(tab), 1, "a pinch on the dialog")
+
+
+def one_finger_scrolls_the_dialog(tab):
+    assert tab.read("dialog", "scrollTop") == 0 and tab.read("dialog", "scrollHeight") > 1000
+    for _ in range(4):
+        tab.touch(((195, 650), (195, 100)))
+    hidden = tab.read("dialog", "scrollHeight") - tab.read("dialog", "clientHeight")
+    tab.wait_until(f"document.querySelector('dialog').scrollTop >= {hidden - 1}")
+
+
+with open_field(390, 750, is_phone=True) as tab:
+    tab.press("4")
+    tab.touch(((40, 400), (350, 400)))
+    tab.press("5", "u")
+    spreading_on_the_controls(tab)
+    one_finger_sets_the_rain(tab)
+
+    tab.tap(tab.point_in(".title button"))
+    tab.wait_until("document.querySelector('dialog[open]')")
+    spreading_on_the_dialog(tab)
+    one_finger_scrolls_the_dialog(tab)
