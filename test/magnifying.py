@@ -20,6 +20,29 @@ def spreading_on_the_controls(tab):
     expect(tab.read(".cut strong"), "3.7 m", "the trench")
 
 
+def spreading_anywhere(tab, selector):
+    """Tries the middles of the elements in it, one for each patch of the window, and the corners."""
+    points = tab.evaluate(f"""
+      [...document.querySelectorAll("{selector} *")]
+        .map(element => element.getBoundingClientRect())
+        .map(box => [box.x + box.width / 2, box.y + box.height / 2])
+    """) + [(x, y) for x in (3, 387) for y in (3, 747)]
+    patches = {(x // 50, y // 50): (x, y) for x, y in points if 0 < x < 390 and 0 < y < 750}
+    assert len(patches) > 10
+
+    # Both fingers land together, since either one's element could forbid the pinch.
+    for x, y in patches.values():
+        tab.touch(((x, y), (x, y)), ((x + 1, y), (x + 150 if x < 195 else x - 150, y)))
+        expect(magnification(tab), 1, f"a pinch at {x:.0f}, {y:.0f}")
+
+
+def pinching_a_trackpad(tab):
+    for selector in ["main > canvas", ".title", ".tools"]:
+        x, y = tab.point_in(selector)
+        tab.send("Input.synthesizePinchGesture", x=x, y=y, scaleFactor=2, gestureSourceType="mouse")
+        expect(magnification(tab), 1, f"a trackpad's pinch on {selector}")
+
+
 def one_finger_sets_the_rain(tab):
     tab.touch((tab.point_in("input"), tab.point_in("input", across=1.5)))
     expect(tab.read("input", "value"), "100", "the rain")
@@ -44,8 +67,13 @@ with open_field(390, 750, is_phone=True) as tab:
     tab.press("5", "u")
     spreading_on_the_controls(tab)
     one_finger_sets_the_rain(tab)
+    spreading_anywhere(tab, "body")
 
     tab.tap(tab.point_in(".title button"))
     tab.wait_until("document.querySelector('dialog[open]')")
     spreading_on_the_dialog(tab)
+    spreading_anywhere(tab, "dialog")
     one_finger_scrolls_the_dialog(tab)
+
+with open_field(900, 600) as tab:
+    pinching_a_trackpad(tab)
