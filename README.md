@@ -20,6 +20,10 @@ To run it:
     stet prove    # proves the rules
     stet test     # takes about a quarter of an hour, since it draws in software
 
+## Gestures
+
+Fingers never magnify the page itself, on a screen or a trackpad. One finger still scrolls the dialog and works the rain slider. The browser's zoom works by its menu or keys, but not by scrolling with Ctrl, which is how a trackpad's pinch arrives.
+
 ## Digging and painting
 
 Both tools only look, and both work while the wheel is paused. Neither is kept over a reload. A cell counts as 10 cm.

@@ -9,7 +9,11 @@
 }
 
 html, body { height: 100%; overflow: hidden; background: #18211c; }
-main > canvas { position: fixed; inset: 0; width: 100%; height: 100%; touch-action: none; }
+main > canvas { position: fixed; inset: 0; width: 100%; height: 100%; }
+
+/* Fingers may scroll the dialog, and nothing more. A magnified page could hide every control. */
+* { touch-action: none; }
+dialog, dialog * { touch-action: pan-y; }
 
 /* The controls float over the field, and the gaps between them let the pointer through. */
 .controls {
@@ -38,7 +42,6 @@ main > canvas { position: fixed; inset: 0; width: 100%; height: 100%; touch-acti
   height: var(--dial);
   border-radius: 50%;
   cursor: grab;
-  touch-action: none;
 }
 
 .dial:active { cursor: grabbing; }
