@@ -148,5 +148,35 @@ class Tab:
         self.touch((point, point), steps=1)
 
 
+class Mouse:
+    def __init__(self, tab, point):
+        self.tab, self.held = tab, []
+        self.move_to(point)
+
+    def send(self, kind, button, **more):
+        x, y = self.point
+        buttons = sum(BUTTONS[name] for name in self.held)
+        self.tab.send(
+            "Input.dispatchMouseEvent", type=kind, x=x, y=y, button=button, buttons=buttons, **more
+        )
+
+    def move_to(self, point):
+        self.point = point
+        self.send("mouseMoved", self.held[0] if self.held else "none")
+
+    def down(self, button):
+        self.held.append(button)
+        self.send("mousePressed", button, clickCount=1)
+
+    def up(self, button):
+        self.held.remove(button)
+        self.send("mouseReleased", button, clickCount=1)
+
+    def drag_to(self, point, button="left"):
+        self.down(button)
+        self.move_to(point)
+        self.up(button)
+
+
 def expect(found, wanted, what):
     assert found == wanted, f"{what}: found {found!r}, and wanted {wanted!r}"
