@@ -120,6 +120,13 @@ class Tab:
         """Waits until the page has shown what came of the steps so far."""
         self.evaluate("new Promise(done => requestAnimationFrame(() => requestAnimationFrame(done)))")
 
+    def rest(self, seconds):
+        """Lets this much of the field's time go by, which counts 250 ms at most for a frame."""
+        while seconds > 0:
+            start = time.monotonic()
+            self.settle()
+            seconds -= min(time.monotonic() - start, 0.25)
+
     def read(self, selector, member="textContent"):
         self.settle()
         return self.evaluate(f"document.querySelector({selector!r})?.{member}")

@@ -1,6 +1,8 @@
 #!/usr/bin/env -S python3 -B
 """Letting go of the left button ends its work, whatever other buttons are down."""
-from chromium import Mouse, expect, open_field
+import math
+
+from chromium import BUTTONS, Mouse, expect, open_field
 
 # In pixels, in this window.
 METER = 67.8
@@ -65,7 +67,103 @@ def dig_lays_its_trench(tab):
     expect(tab.read(".cut strong"), "4 m", "the trench")
 
 
+def chords(longest, changes=("left",)):
+    """Every order of presses and releases that starts with the left, and ends with none down."""
+    if all(changes.count(button) % 2 == 0 for button in changes):
+        yield changes
+    elif len(changes) < longest:
+        for button in BUTTONS:
+            yield from chords(longest, (*changes, button))
+
+
+# The last of these presses the left again while the right is down.
+CHORDS = [*chords(4), ("left", "right", "left", "left", "right", "left")]
+
+
+def play(tab, chord, place_after, rest=0):
+    """Moves on after each change. Returns how many moves came before the left was let go."""
+    mouse = Mouse(tab, place_after(0))
+    for moves, button in enumerate(chord):
+        if button in mouse.held:
+            tab.rest(rest)
+            mouse.up(button)
+        else:
+            mouse.down(button)
+        mouse.move_to(place_after(moves + 1))
+    return chord.index("left", 1)
+
+
+def along_the_field(moves):
+    return (WALL[0] + moves * 1.5 * METER, WALL[1])
+
+
+def any_chord_ends_a_tools_work(tab):
+    for chord in CHORDS:
+        tab.press("escape", "4")
+        moves = play(tab, chord, along_the_field)
+        expect(tab.read(".cut strong"), f"{moves * 1.5:g} m", f"Dig with {chord}")
+
+        plain = paint_between(tab, WALL, along_the_field(moves))
+        play(tab, chord, along_the_field)
+        expect(tab.read(".tally p"), plain, f"Paint with {chord}")
+        tab.press("w")
+
+
+def any_chord_lets_go_of_the_ball(tab):
+    x, y = tab.point_in(".dish")
+    for chord in CHORDS:
+        # Each move is 3 degrees.
+        moves = play(tab, chord, lambda moves: (x + moves * 6.5, y))
+        expect(tab.read(".dish"), f"{moves * 3}° slope", f"the ball with {chord}")
+    Mouse(tab, (x, y)).drag_to((x, y))
+
+
+def phase(tab):
+    return float(tab.read(".rim", "style.rotate").removesuffix("turn"))
+
+
+def any_chord_lets_go_of_the_wheel(tab):
+    x, y = tab.point_in(".wheel")
+
+    def on_rim(tenths):
+        return (x + 46 * math.cos(tenths * math.tau / 10), y + 46 * math.sin(tenths * math.tau / 10))
+
+    for chord in CHORDS:
+        before = phase(tab)
+
+        # It rests before each release, so that the wheel doesn't coast.
+        moves = play(tab, chord, on_rim, rest=0.8)
+        expect(round((phase(tab) - before) % 1 * 10), moves, f"the wheel with {chord}")
+
+
+def no_menu_opens_over_a_drag(tab):
+    """The browser's menu would take the left button's release, and the page wouldn't hear it."""
+    tab.evaluate("addEventListener('contextmenu', event => window.menu = event)")
+    for selector in ["main > canvas", ".dish", ".wheel"]:
+        mouse = Mouse(tab, tab.point_in(selector))
+        mouse.down("left")
+        switch_to_right_button(mouse)
+        mouse.up("right")
+        expect(tab.evaluate("menu.defaultPrevented"), True, f"refusing the menu on {selector}")
+
+
+def a_release_that_went_unheard_ends_the_work_too(tab):
+    tab.press("w")
+    on_wall = paint_between(tab, WALL, WALL)
+    Mouse(tab, WALL).down("left")
+    tab.settle()
+    Mouse(tab, along_the_field(1)).move_to(FAR_SIDE)
+    expect(tab.read(".tally p"), on_wall, "the paint after a hover")
+    tab.press("w")
+    expect(paint_between(tab, WALL, WALL), on_wall, "the wall, which hasn't moved")
+
+
 with open_field(900, 600) as tab:
     paint_stops_and_the_view_moves(tab)
     sweep_stops(tab)
     dig_lays_its_trench(tab)
+    any_chord_ends_a_tools_work(tab)
+    any_chord_lets_go_of_the_ball(tab)
+    any_chord_lets_go_of_the_wheel(tab)
+    no_menu_opens_over_a_drag(tab)
+    a_release_that_went_unheard_ends_the_work_too(tab)
