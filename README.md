@@ -24,6 +24,8 @@ To run it:
 
 Fingers never magnify the page itself, on a screen or a trackpad. One finger still scrolls the dialog and works the rain slider. The browser's zoom works by its menu or keys, but not by scrolling with Ctrl, which is how a trackpad's pinch arrives.
 
+Letting go of the left button ends its work, even if another button is down. Dig lays its trench then, and the rest of a drag on the field looks around. The wheel and the ball are let go at that moment too.
+
 ## Digging and painting
 
 Both tools only look, and both work while the wheel is paused. Neither is kept over a reload. A cell counts as 10 cm.

@@ -29,9 +29,13 @@ pub view Calendar() {
       class="wheel dial"
       data-tip="Spin clockwise to turn the seasons"
       on.pointerdown={if @grip.press(event) { grab(event) }}
-      on.pointermove={if @grip.is_held_by(event) { drag(event) }}
+      on.pointermove={
+        if @grip.lift_if_released(event) { @wheel.let_go() }
+        if @grip.is_held_by(event) { drag(event) }
+      }
       on.pointerup={if @grip.lift(event) { @wheel.let_go() }}
       on.pointercancel={if @grip.lift(event) { @wheel.let_go() }}
+      on.contextmenu={@grip.refuse_menu(event)}
     >
       <div class="rim" style.rotate="{@wheel.phase()}turn">
         <Icon name={icons.leaf}/>

@@ -1,5 +1,6 @@
 // Which pointer has hold of a dial. It's the last to have pressed there, so that a dial can be
 // passed from one finger to the next, and any other is ignored.
+import ./buttons
 
 pub type Grip { holder: Int? = none }
 
@@ -20,4 +21,14 @@ pub fn Grip.lift(edit self, event: PointerEvent) -> ignorable Bool {
   if not @is_held_by(event) { return false }
   @holder = none
   true
+}
+
+// The same for a move, which is how the main button is let go while another is down.
+pub fn Grip.lift_if_released(edit self, event: PointerEvent) -> ignorable Bool {
+  not buttons.is_main_down(event) and @lift(event)
+}
+
+// If the browser's menu opened during a drag, the page wouldn't hear the drag end.
+pub fn Grip.refuse_menu(self, event: PointerEvent) {
+  if @holder is not none { event.prevent_default() }
 }

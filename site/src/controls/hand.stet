@@ -62,6 +62,8 @@ pub fn start_drag(pointer_id: Int, point: Vec2, camera: Camera) {
   @drag = Drag { pointer_id, point, start: place, path: [place] }
 }
 
+pub fn is_dragged_by(pointer_id: Int) -> Bool { @drag?.pointer_id == pointer_id }
+
 pub fn drag_to(pointer_id: Int, point: Vec2, camera: Camera) {
   if edit @drag is some(drag) and drag.pointer_id == pointer_id { drag.point = point }
   go_on_dragging(camera)
@@ -78,7 +80,7 @@ pub fn go_on_dragging(camera: Camera) {
 }
 
 pub fn end_drag(pointer_id: Int, point: Vec2, camera: Camera) {
-  if @drag?.pointer_id != pointer_id { return }
+  if not is_dragged_by(pointer_id) { return }
   drag_to(pointer_id, point, camera)
   if draft(camera) is some(trench) { dig.lay(trench) }
 }

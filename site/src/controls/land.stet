@@ -67,9 +67,13 @@ pub view Land() {
       class="dish dial"
       data-tip="Drag the ball downhill to tilt the ground"
       on.pointerdown={if @grip.press(event) { follow(event) }}
-      on.pointermove={if @grip.is_held_by(event) { follow(event) }}
+      on.pointermove={
+        @grip.lift_if_released(event)
+        if @grip.is_held_by(event) { follow(event) }
+      }
       on.pointerup={@grip.lift(event)}
       on.pointercancel={@grip.lift(event)}
+      on.contextmenu={@grip.refuse_menu(event)}
     >
       <small class.above={@setting.slope.y > 0}>{describe(@setting.slope)}</small>
       <span

@@ -3,6 +3,7 @@ import browser
 import shading { Vec2, vec2 }
 import extra/gestures { Motion, Pointers }
 import ../scene/camera { Camera }
+import ./buttons
 import ./hand
 import ./land
 
@@ -10,7 +11,7 @@ pub var canvas: HTMLCanvasElement? = none
 var last_camera = Camera { window: window_size() }
 var pointers = Pointers()
 
-// It stays true until every finger has lifted.
+// It stays true until every finger and button has lifted.
 var is_moving_camera = false
 
 pub fn camera() -> Camera {
@@ -47,11 +48,16 @@ pub fn zoom(steps: Int) { @last_camera.drag(middle, middle, zoom_step.powi(steps
 
 fn press(event: PointerEvent) {
   @pointers.press(event)
-  @is_moving_camera = event.button != 0 or @pointers.count() > 1
-  if @is_moving_camera { return hand.leave() }
+  if event.button != 0 or @pointers.count() > 1 { return start_moving_camera() }
+  @is_moving_camera = false
   hand.move_to(point_at(event.x, event.y))
   hand.start_drag(event.id, point_at(event.x, event.y), camera())
   if event.touch { press_soon() } else { hand.press() }
+}
+
+fn start_moving_camera() {
+  @is_moving_camera = true
+  hand.leave()
 }
 
 // A finger may be the first of a pinch, so it waits a moment for a second one.
@@ -67,6 +73,13 @@ fn press_if_alone() {
 }
 
 fn move(event: PointerEvent) {
+  if hand.is_dragged_by(event.id) and not buttons.is_main_down(event) {
+    // The page missed the release, so there's no telling where the drag ended.
+    if not buttons.is_any_down(event) { return cancel(event) }
+    hand.end_drag(event.id, point_at(event.x, event.y), camera())
+    start_moving_camera()
+  }
+
   motion = @pointers.move(event)
   hand.drag_to(event.id, point_at(event.x, event.y), camera())
   if not @is_moving_camera { return hand.move_to(point_at(event.x, event.y)) }
@@ -82,6 +95,11 @@ fn lift(event: PointerEvent) {
   if not event.touch { hand.move_to(point_at(event.x, event.y)) }
 }
 
+fn cancel(event: PointerEvent) {
+  @pointers.cancel(event)
+  let_go()
+}
+
 fn let_go() {
   hand.leave()
   if @pointers.count() == 0 { @is_moving_camera = false }
@@ -95,10 +113,7 @@ pub view Viewport() {
     on.pointerdown={press(event)}
     on.pointermove={move(event)}
     on.pointerup={lift(event)}
-    on.pointercancel={
-      @pointers.cancel(event)
-      let_go()
-    }
+    on.pointercancel={cancel(event)}
     on.pointerleave={hand.leave()}
     on.contextmenu={event.prevent_default()}
     on.wheel.prevent={follow(gestures.wheel(event, always_zooms: true))}
