@@ -49,3 +49,39 @@ test "a finger that rests where Wash off is about to appear leaves its paint" {
   touch(tab, 344.0, 487.0, 200ms)
   expect tally(tab) == "6 painted, 0 shifted"
 }
+
+test "no touch on the field presses a button that it brings up, in any window" {
+  set_time_limit(10m)
+  (tab, (width, height)) = (open_phone(), each((390, 750), (844, 390), (1024, 768)))
+  tab.resize(width, height)
+  tab.set_frame_rate(10)
+  always_there = tab.bounding_boxes(css("button"))
+  for (tool, undo) in [("4", "escape"), ("5", "w")] {
+    // A jumble leaves stones to paint everywhere.
+    for key in ["j", tool, "u"] { tab.press(key) }
+    wait(250ms)
+    brought_up = tab.bounding_boxes(css("button")).filter(box => not always_there.has(box))
+    expect not brought_up.is_empty()
+    for box in brought_up {
+      for time in [0ms, 300ms] {
+        tab.press(undo)
+        wait(100ms)
+        touch(tab, box.x + box.width / 2, box.y + box.height / 2, time)
+        wait(100ms)
+        expect tab.count(css("button")) == always_there.size + brought_up.size
+        expect tab.count(css("button:focus")) == 0
+      }
+    }
+
+    tab.press(undo)
+  }
+}
+
+test "a tap on the field takes the arrows back from the rain slider" {
+  set_time_limit(5m)
+  tab = open_phone()
+  tab.focus("Rain")
+  touch(tab, 195.0, 400.0, 0ms)
+  tab.press("right")
+  expect (tab.value("Rain"), tab.texts(css(".dish"))) == ("50", ["5° slope"])
+}
