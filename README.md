@@ -26,6 +26,8 @@ Fingers never magnify the page itself, on a screen or a trackpad. One finger sti
 
 Letting go of the left button ends its work, even if another button is down. Dig lays its trench then, and the rest of a drag on the field looks around. The wheel and the ball are let go at that moment too.
 
+A touch that began on the field never presses a button, even one that appears under it.
+
 ## Digging and painting
 
 Both tools only look, and both work while the wheel is paused. Neither is kept over a reload. A cell counts as 10 cm.

@@ -105,6 +105,12 @@ fn let_go() {
   if @pointers.count() == 0 { @is_moving_camera = false }
 }
 
+// The browser would follow a touch with a click on whatever is there by then, such as a button that
+// the tool has brought up. The canvas prevents that, and this does the part of it that's wanted.
+fn drop_focus() {
+  if document.active_element?.as<HTMLElement>() is some(focused) { focused.blur() }
+}
+
 pub view Viewport() {
   <canvas
     role="img"
@@ -114,6 +120,7 @@ pub view Viewport() {
     on.pointermove={move(event)}
     on.pointerup={lift(event)}
     on.pointercancel={cancel(event)}
+    on.touchend.prevent={drop_focus()}
     on.pointerleave={hand.leave()}
     on.contextmenu={event.prevent_default()}
     on.wheel.prevent={follow(gestures.wheel(event, always_zooms: true))}
