@@ -85,3 +85,33 @@ test "a tap on the field takes the arrows back from the rain slider" {
   tab.press("right")
   expect (tab.value("Rain"), tab.texts(css(".dish"))) == ("50", ["5° slope"])
 }
+
+// While the view isn't zoomed, this is 3.7 m long.
+fn dig_across(tab: BrowserTab) -> Text {
+  tab.press("4")
+  tab.finger_down(page(), 40.0, 400.0)
+  tab.finger_move(page(), 350.0, 400.0)
+  tab.finger_up()
+  trench(tab)
+}
+
+// Two fingers land together, and the second slides until they're twice as far apart.
+fn spread(tab: BrowserTab, still: (F64, F64), sliding: (F64, F64)) {
+  tab.finger_down(page(), still.0, still.1)
+  tab.finger_down(page(), sliding.0, sliding.1, finger: 2)
+  tab.finger_move(page(), 2 * sliding.0 - still.0, 2 * sliding.1 - still.1, finger: 2)
+  wait(250ms)
+  tab.finger_up(finger: 2)
+  tab.finger_up()
+}
+
+test "a pinch across the panel's edge, or on the cut, zooms the field and works no tool" {
+  set_time_limit(10m)
+  (tab, (tool, second_y)) = (open_phone(), each(("Dig", 390.0), ("Paint", 390.0), ("Dig", 240.0)))
+  expect dig_across(tab) == "3.7 m"
+  words = tab.texts(css(".cut header"))
+  tab.tap(tool)
+  spread(tab, (195.0, 300.0), (195.0, second_y))
+  expect tally(tab) == "" and tab.texts(css(".cut header")) == words
+  expect dig_across(tab) == "1.8 m"
+}
