@@ -115,3 +115,114 @@ test "a pinch across the panel's edge, or on the cut, zooms the field and works 
   expect tally(tab) == "" and tab.texts(css(".cut header")) == words
   expect dig_across(tab) == "1.8 m"
 }
+
+// The trench is 3.7 m, and Paint is chosen and has been used in the middle.
+fn open_with_panels() -> BrowserTab {
+  tab = open_phone()
+  expect dig_across(tab) == "3.7 m"
+  for key in ["5", "u"] { tab.press(key) }
+  expect tally(tab) == "17 painted, 0 shifted"
+  tab
+}
+
+fn middle_of(tab: BrowserTab, selector: Str) -> (F64, F64) {
+  box = tab.bounding_box(css(selector))
+  (box.x + box.width / 2, box.y + box.height / 2)
+}
+
+const parts_of_panels = ["h1", ".title small", ".cut strong", ".cut canvas", ".ice", ".tally > div"]
+
+// There are stones here, and none of them is painted.
+const wall = (70.0, 400.0)
+
+test "a finger anywhere on a panel pinches with one on the field, whichever lands first" {
+  set_time_limit(20m)
+  (tab, is_first) = (open_with_panels(), each(true, false))
+  for part in parts_of_panels {
+    (x, y) = middle_of(tab, part)
+    fingers = [(1, x, y), (2, wall.0, wall.1)]
+    for (finger, at_x, at_y) in if is_first { fingers[..] } else { fingers.reversed()[..] } {
+      tab.finger_down(page(), at_x, at_y, finger: finger)
+    }
+
+    // This brings them to half as far apart, which can't zoom out, and then spreads them again.
+    tab.finger_move(page(), (x + wall.0) / 2, (y + wall.1) / 2)
+    tab.finger_move(page(), x, y)
+    wait(250ms)
+    for finger in [1, 2] { tab.finger_up(finger: finger) }
+    expect tally(tab) == "17 painted, 0 shifted"
+    expect dig_across(tab) == "1.8 m"
+    for key in ["o", "o", "o", "o", "5"] { tab.press(key) }
+  }
+}
+
+fn paints_wall(tab: BrowserTab) -> Bool {
+  before = tally(tab)
+  tab.finger_down(page(), wall.0, wall.1, finger: 2)
+  wait(250ms)
+  tab.finger_up(finger: 2)
+  tally(tab) != before
+}
+
+test "alone, a finger on a panel works no tool and doesn't move the view, even after a pinch" {
+  set_time_limit(10m)
+  (tab, follows_pinch) = (open_with_panels(), each(false, true))
+  for part in parts_of_panels {
+    (x, y) = middle_of(tab, part)
+    tab.finger_down(page(), x, y)
+    if follows_pinch { expect not paints_wall(tab) }
+    tab.finger_move(page(), wall.0, wall.1)
+    wait(250ms)
+    tab.finger_up()
+
+    // U finds no new stones, so the middle of the view is where it was.
+    tab.press("u")
+    expect (tally(tab), trench(tab)) == ("17 painted, 0 shifted", "3.7 m")
+  }
+
+  expect paints_wall(tab)
+}
+
+test "a finger on a dial, the slider or a button leaves another free to use a tool" {
+  set_time_limit(10m)
+  tab = open_with_panels()
+  for part in [
+    ".wheel", ".ball", "input", ".title button", ".cut button", ".tally :disabled",
+    ".tally :enabled",
+  ] {
+    (x, y) = middle_of(tab, part)
+    tab.finger_down(page(), x, y)
+    expect paints_wall(tab)
+    tab.cancel_touch()
+    for key in ["w", "u"] { tab.press(key) }
+    wait(250ms)
+  }
+}
+
+test "a finger whose panel goes from under it isn't counted once it has lifted" {
+  set_time_limit(10m)
+  (tab, (part, key)) = (open_with_panels(), each((".cut canvas", "escape"), (".tally > div", "w")))
+  ((x, y), (wheel_x, wheel_y)) = (middle_of(tab, part), middle_of(tab, ".wheel"))
+  tab.finger_down(page(), x, y)
+  tab.press(key)
+  wait(250ms)
+  tab.finger_move(page(), wheel_x, wheel_y)
+  tab.finger_up()
+  expect paints_wall(tab)
+}
+
+test "a first finger paints if the second is over 150 ms late, and stops when that lands" {
+  set_time_limit(10m)
+  (tab, (delay, is_late)) = (open_with_panels(), each((140ms, false), (160ms, true)))
+  tab.set_frame_rate(60)
+  wait(250ms)
+  tab.finger_down(page(), wall.0, wall.1)
+  wait(delay)
+  tab.finger_down(page(), 195.0, 300.0, finger: 2)
+  as_pinch_began = tally(tab)
+  expect (as_pinch_began != "17 painted, 0 shifted") == is_late
+  tab.finger_up(finger: 2)
+  tab.finger_move(page(), 350.0, 400.0)
+  tab.finger_up()
+  expect tally(tab) == as_pinch_began
+}
