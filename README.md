@@ -28,6 +28,8 @@ Letting go of the left button ends its work, even if another button is down. Dig
 
 A touch that began on the field never presses a button, even one that appears under it.
 
+A pinch stops the tool. A finger on the cut's panel, the title or the paint's words, but not on a button, counts toward one as a finger on the field does. Alone it does nothing, even when it's the last of a pinch to lift. A finger on a button, the wheel, the ball or the slider leaves another free to use a tool.
+
 ## Digging and painting
 
 Both tools only look, and both work while the wheel is paused. Neither is kept over a reload. A cell counts as 10 cm.

@@ -78,7 +78,7 @@ fn refuse_magnifying(scroll: PointerEvent) {
 view Page() {
   <main class="dark" on.keydown={keys.press(event)} on.wheel={refuse_magnifying(event)}>
     <Viewport/>
-    <div class="controls">
+    <div class="controls" on.pointerdown={viewport.press_if_on_panel(event)}>
       <div class="top">
         <Title/>
         <CutPanel/>

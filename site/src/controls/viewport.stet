@@ -14,6 +14,9 @@ var pointers = Pointers()
 // It stays true until every finger and button has lifted.
 var is_moving_camera = false
 
+// Those of the pointers that came down on a panel, and so can only take part in a pinch.
+var panel_fingers = Set<Int>()
+
 pub fn camera() -> Camera {
   Camera { ..@last_camera, window: window_size(), tilt: land.tilt }
 }
@@ -55,6 +58,20 @@ fn press(event: PointerEvent) {
   if event.touch { press_soon() } else { hand.press() }
 }
 
+// Call this for a press on any of the controls.
+pub fn press_if_on_panel(event: PointerEvent) {
+  target = browser.event_of(event.handle)?.target?.as<Element>() else return
+  is_on_panel = target.closest(".title, .cut, .tally") is not none
+  if not event.touch or not is_on_panel or target.closest("button") is not none { return }
+
+  // The canvas hears the rest of the touch, even if the panel goes from under it.
+  field = @canvas else return
+  field.set_pointer_capture(event.id)
+  @pointers.press(PointerEvent { ..event, x: event.client_x, y: event.client_y })
+  @panel_fingers.add(event.id)
+  start_moving_camera()
+}
+
 fn start_moving_camera() {
   @is_moving_camera = true
   hand.leave()
@@ -83,6 +100,7 @@ fn move(event: PointerEvent) {
   motion = @pointers.move(event)
   hand.drag_to(event.id, point_at(event.x, event.y), camera())
   if not @is_moving_camera { return hand.move_to(point_at(event.x, event.y)) }
+  if @pointers.count() == 1 and @panel_fingers.has(event.id) { return }
   follow(motion else return)
 }
 
@@ -91,16 +109,17 @@ fn lift(event: PointerEvent) {
   press_if_alone()
   hand.end_drag(event.id, point_at(event.x, event.y), camera())
   @pointers.lift(event)
-  let_go()
+  let_go(event)
   if not event.touch { hand.move_to(point_at(event.x, event.y)) }
 }
 
 fn cancel(event: PointerEvent) {
   @pointers.cancel(event)
-  let_go()
+  let_go(event)
 }
 
-fn let_go() {
+fn let_go(event: PointerEvent) {
+  _ = @panel_fingers.swap_remove(event.id)
   hand.leave()
   if @pointers.count() == 0 { @is_moving_camera = false }
 }
