@@ -78,3 +78,50 @@ test "whatever set it turning, one press stops it dead" (acts: List<Act>) {
     if next_turn(wheel) < 0.08 / 24 { expect (next_turn(pressed) - 1.0 / 24).abs() < 1e-9 }
   }
 }
+
+// A place on the wheel, with its distance from the hub in pixels and its bearing in 256ths of a
+// turn.
+fn place_at(distance: F64, bearing: u8) -> (F64, F64) {
+  angle = F64(bearing) / 256 * tau
+  (distance * angle.cos(), distance * angle.sin())
+}
+
+// The pointer presses at the first place, and takes a frame to each of the others.
+fn stroke(edit wheel: Wheel, path: [(F64, F64)]) {
+  wheel.grab(path[0].0, path[0].1)
+  for (x, y) in path[1..] {
+    wheel.drag(x, y)
+    wheel.roll(0.02)
+  }
+
+  wheel.let_go()
+}
+
+test "no click turns a standing wheel, wherever it lands and however it slips" (
+  acts: List<Act>,
+  x: i8,
+  y: i8,
+  slips: List<(u8, u8)>,
+) {
+  var wheel = Wheel(0.0)
+  for act in acts { perform(edit wheel, act) }
+  wheel.set_pace(:still)
+  before = wheel.years
+  press = (F64(x) / 2, F64(y) / 2)
+  path = slips.map(((far, bearing)) => place_at(3.999 * F64(255 - far) / 255, bearing))
+  stroke(edit wheel, [press] + path.map(slip => (press.0 + slip.0, press.1 + slip.1)))
+  roll_for(edit wheel, 1)
+  expect wheel.years == before
+}
+
+test "no way through the middle turns it" (way_in: u8, inside: List<(u8, u8)>, way_out: u8) {
+  var wheel = Wheel(0.0)
+  wheel.set_pace(:still)
+  path = inside.map(((far, bearing)) => place_at(29 * F64(255 - far) / 255, bearing))
+  stroke(edit wheel, [place_at(46.0, way_in)] + path + [(0.0, 0.0), place_at(46.0, way_out)])
+
+  // A quick hand is never seen in the middle at all.
+  stroke(edit wheel, [place_at(46.0, way_in), place_at(46.0, way_in +% 80 +% way_out % 97)])
+  roll_for(edit wheel, 1)
+  expect wheel.years == 0
+}
