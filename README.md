@@ -30,6 +30,8 @@ A touch that began on the field never presses a button, even one that appears un
 
 A pinch stops the tool. A finger on the cut's panel, the title or the paint's words, but not on a button, counts toward one as a finger on the field does. Alone it does nothing, even when it's the last of a pinch to lift. A finger on a button, the wheel, the ball or the slider leaves another free to use a tool.
 
+The pointer turns the wheel only once it has been more than 4 pixels from where it was pressed, and only while it's outside the dark middle. So a click never turns a paused wheel that's standing, and crossing the middle adds no turn. Holding the wheel anywhere stops it.
+
 ## Digging and painting
 
 Both tools only look, and both work while the wheel is paused. Neither is kept over a reload. A cell counts as 10 cm.

@@ -91,6 +91,7 @@ test "the buttons pause and hurry the years, and dragging the wheel brings the w
   tab.point_at(css(".wheel"), 52.0, 10.0)
   tab.pointer_down()
   tab.point_at(css(".wheel"), 94.0, 52.0)
+  tab.point_at(css(".wheel"), 52.0, 94.0)
   tab.point_at(css(".wheel"), 22.0, 82.0)
   wait(3s)
   tab.pointer_up()
@@ -133,7 +134,7 @@ test "each dial follows the finger that touched it last, whatever an earlier one
     tab.finger_down(dial, 30.0, 30.0)
     tab.finger_down(dial, 52.0, 10.0, finger: 2)
     if earlier_lifts { tab.finger_up() }
-    for (x, y) in [(94.0, 52.0), (38.0, 66.0)] {
+    for (x, y) in [(94.0, 52.0), (52.0, 94.0), (22.0, 82.0), (38.0, 66.0)] {
       tab.finger_move(dial, x, y, finger: 2)
       if not earlier_lifts { tab.finger_move(dial, 104 - x, 104 - y * 1.5) }
       wait(2s)

@@ -59,3 +59,10 @@ test "half a turn along the rim is half a year" {
   set_time_limit(5m)
   expect (years_in_half_turn(open_paused(), 46.0) - 0.5).abs() < 0.001
 }
+
+test "the dark middle ends about 32 pixels from the center" {
+  set_time_limit(5m)
+  tab = open_paused()
+  expect years_in_half_turn(tab, 31.0) == 0
+  expect (years_in_half_turn(tab, 34.0) - 0.5).abs() < 0.001
+}

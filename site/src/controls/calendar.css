@@ -1,6 +1,7 @@
 .calendar { grid-area: calendar; }
 
-/* The rim turns clockwise under the notch, so its seasons run the other way. */
+/* The rim turns clockwise under the notch, so its seasons run the other way. Its inset and
+   mask leave the dark middle, whose size wheel.stet has too. */
 .rim {
   position: absolute;
   inset: 4%;

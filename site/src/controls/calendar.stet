@@ -14,7 +14,7 @@ pub fn spin() { @wheel.spin() }
 pub fn pause_or_play() { @wheel.pause_or_play() }
 
 fn grab(event: PointerEvent) {
-  @wheel.grab(event.x - event.width / 2, event.y - event.height / 2)
+  @wheel.grab(event.x - event.width / 2, event.y - event.height / 2, event.width)
 }
 
 fn drag(event: PointerEvent) {

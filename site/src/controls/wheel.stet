@@ -22,13 +22,32 @@ pub table Season | label: Str {
   summer         | "Summer"
 }
 
-// `years` counts from a first frost. `bearing` is where a hand holds the wheel, and `lead` is how
-// far that hand is ahead of it, both in turns.
+// A press is only a click until it has been more than this many pixels from where it came down.
+const click_slack = 4.0
+
+// The radius of the dark middle that calendar.css leaves inside the rim, over the wheel's width.
+const middle_share = 0.46 * 0.615
+
+// A hand on the wheel. x and y stay at the press until it's dragging. All lengths are in pixels.
+data Hold { x: F64, y: F64, middle_radius: F64, is_dragging: Bool = false }
+
+// How far clockwise a straight move goes round the hub, in turns. One that touches the middle
+// counts for nothing, even if it's so quick that both of its ends are outside.
+fn Hold.turn_to(self, x: F64, y: F64) -> F64 {
+  (dx, dy) = (x - @x, y - @y)
+  if dx == 0 and dy == 0 { return 0.0 }
+  nearest = (-(@x * dx + @y * dy) / (dx * dx + dy * dy)).clamp(0.0, 1.0)
+  if (@x + nearest * dx).hypot(@y + nearest * dy) <= @middle_radius { return 0.0 }
+  (@x * y - @y * x).atan2(@x * x + @y * y) / tau
+}
+
+// `years` counts from a first frost. `lead` is how far a hand that holds the wheel is ahead of it,
+// in turns.
 pub type Wheel {
   pub readonly years: F64,
   pub readonly pace: Pace = :gentle,
   pub readonly speed: F64 = Pace.gentle.speed,
-  bearing: F64? = none,
+  hold: Hold? = none,
   lead: F64 = 0.0,
 }
 
@@ -57,21 +76,23 @@ pub fn Wheel.pause_or_play(edit self) {
 // A push that lasts about ten years, which is long enough for rings to form.
 pub fn Wheel.spin(edit self) { @speed = 2 * top_speed }
 
-// x and y are measured from the hub, with y running down.
-pub fn Wheel.grab(edit self, x: F64, y: F64) { (@bearing, @lead) = (y.atan2(x) / tau, 0.0) }
-
-pub fn Wheel.drag(edit self, x: F64, y: F64) {
-  before = @bearing else return
-  after = y.atan2(x) / tau
-  shortest_turn = after - before - (after - before).round()
-  (@bearing, @lead) = (after, max(@lead + shortest_turn, 0.0))
+// x and y are pixels from the hub, with y running down, on a wheel that's `width` pixels across.
+pub fn Wheel.grab(edit self, x: F64, y: F64, width: F64) {
+  (@hold, @lead) = (Hold { x, y, middle_radius: width * middle_share }, 0.0)
 }
 
-pub fn Wheel.let_go(edit self) { @bearing = none }
+pub fn Wheel.drag(edit self, x: F64, y: F64) {
+  before = @hold else return
+  if not before.is_dragging and (x - before.x).hypot(y - before.y) <= click_slack { return }
+  @lead = max(@lead + before.turn_to(x, y), 0.0)
+  @hold = Hold { ..before, x, y, is_dragging: true }
+}
+
+pub fn Wheel.let_go(edit self) { @hold = none }
 
 pub fn Wheel.roll(edit self, seconds: F64) {
   if seconds <= 0 { return }
-  if @bearing is none {
+  if @hold is none {
     @ease_speed_to(@pace.speed, seconds / 4)
     @years += min(@speed, top_speed) * seconds
   } else {

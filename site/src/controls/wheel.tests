@@ -1,3 +1,6 @@
+// In pixels, as on a phone. The dark middle then has a radius of 29.4.
+const width = 104.0
+
 fn roll_for(edit wheel: Wheel, seconds: Int) {
   for _ in 0..seconds * 50 { wheel.roll(0.02) }
 }
@@ -14,19 +17,19 @@ test "left alone, a year takes 24 seconds, with its seasons in order" {
 
 test "a hand turns it clockwise, even past nine o'clock, and can't turn it back" {
   var wheel = Wheel(0.0)
-  wheel.grab(-1.0, 1.0)
-  wheel.drag(-1.0, -1.0)
+  wheel.grab(-33.0, 33.0, width)
+  wheel.drag(-33.0, -33.0)
   roll_for(edit wheel, 2)
   expect (wheel.years - 0.25).abs() < 1e-9
-  wheel.drag(-1.0, 1.0)
+  wheel.drag(-33.0, 33.0)
   roll_for(edit wheel, 2)
   expect (wheel.years - 0.25).abs() < 1e-9
 }
 
 test "a flick carries it on for years, and then it settles to its pace" {
   var wheel = Wheel(0.0)
-  wheel.grab(1.0, 0.0)
-  wheel.drag(0.0, 1.0)
+  wheel.grab(46.0, 0.0, width)
+  wheel.drag(0.0, 46.0)
   wheel.roll(0.15)
   wheel.let_go()
   roll_for(edit wheel, 30)
@@ -35,7 +38,7 @@ test "a flick carries it on for years, and then it settles to its pace" {
 
 test "no hand turns it backward or beyond its top speed" (moves: List<(i8, i8, u8)>) {
   var wheel = Wheel(0.0)
-  wheel.grab(0.0, 0.0)
+  wheel.grab(0.0, 0.0, width)
   for (x, y, milliseconds) in moves {
     (before, seconds) = (wheel.years, F64(milliseconds) / 1000)
     wheel.drag(F64(x), F64(y))
@@ -51,7 +54,7 @@ fn perform(edit wheel: Wheel, act: Act) {
     :set_pace(pace) => wheel.set_pace(pace)
     :spin => wheel.spin()
     :fling(x, y) => {
-      wheel.grab(1.0, 0.0)
+      wheel.grab(46.0, 0.0, width)
       wheel.drag(F64(x), F64(y))
       wheel.roll(0.1)
       wheel.let_go()
@@ -88,7 +91,7 @@ fn place_at(distance: F64, bearing: u8) -> (F64, F64) {
 
 // The pointer presses at the first place, and takes a frame to each of the others.
 fn stroke(edit wheel: Wheel, path: [(F64, F64)]) {
-  wheel.grab(path[0].0, path[0].1)
+  wheel.grab(path[0].0, path[0].1, width)
   for (x, y) in path[1..] {
     wheel.drag(x, y)
     wheel.roll(0.02)
@@ -124,4 +127,28 @@ test "no way through the middle turns it" (way_in: u8, inside: List<(u8, u8)>, w
   stroke(edit wheel, [place_at(46.0, way_in), place_at(46.0, way_in +% 80 +% way_out % 97)])
   roll_for(edit wheel, 1)
   expect wheel.years == 0
+}
+
+fn years_from(path: [(F64, F64)]) -> F64 {
+  var wheel = Wheel(0.0)
+  wheel.set_pace(:still)
+  wheel.grab(path[0].0, path[0].1, width)
+  for (x, y) in path[1..] { wheel.drag(x, y) }
+  roll_for(edit wheel, 2)
+  wheel.years
+}
+
+test "a press turns it once it has been over 4 pixels away, and again after crossing the middle" {
+  expect years_from([(46.0, 0.0), (46.0, 4.0)]) == 0
+  expect years_from([(46.0, 0.0), (46.0, 2.0), (46.0, 4.1)]) > 0.014
+  expect years_from([(46.0, 0.0), (51.0, 0.0), (46.0, 0.0), (46.0, 2.0)]) > 0.006
+  expect (years_from([(46.0, 0.0), (0.0, 46.0), (0.0, -46.0), (46.0, 0.0)]) - 0.5).abs() < 1e-9
+}
+
+test "a hand that holds it still stops it, on the rim or in the middle" {
+  var wheel = Wheel(0.0)
+  wheel.set_pace(:fast)
+  wheel.grab(each(0.0, 46.0), 0.0, width)
+  roll_for(edit wheel, 2)
+  expect wheel.years == 0 and wheel.speed < 1e-9
 }
