@@ -20,6 +20,8 @@ To run it:
     stet prove    # proves the rules
     stet test     # takes about a quarter of an hour, since it draws in software
 
+With `--scripts`, the tests include those in test/, which need Python. They hold two mouse buttons at once and see whether the page is magnified, which a page test can't do.
+
 ## Gestures
 
 Fingers never magnify the page itself, on a screen or a trackpad. One finger still scrolls the dialog and works the rain slider. The browser's zoom works by its menu or keys, but not by scrolling with Ctrl, which is how a trackpad's pinch arrives.
@@ -31,6 +33,12 @@ A touch that began on the field never presses a button, even one that appears un
 A pinch stops the tool. A finger on the cut's panel, the title or the paint's words, but not on a button, counts toward one as a finger on the field does. Alone it does nothing, even when it's the last of a pinch to lift. A finger on a button, the wheel, the ball or the slider leaves another free to use a tool.
 
 The pointer turns the wheel only once it has been more than 4 pixels from where it was pressed, and only while it's outside the dark middle. So a click never turns a paused wheel that's standing, and crossing the middle adds no turn. Holding the wheel anywhere stops it.
+
+These are the limits:
+
+- The second click of a double click on "Wash off" or "Fill in" reaches the field.
+- A first finger works the tool if the second comes more than 150 ms later. It stops when that lands, and Dig still lays no trench.
+- Windows under 320 by 568, either way up, forced colors and enlarged text aren't catered for.
 
 ## Digging and painting
 
@@ -116,6 +124,7 @@ These are only tested:
 - That a field still changes after 80 years, from one seed.
 - That the tools and the jumble do anything, where they put stones and water, and what else the wheel, the dish, the keys and the camera do.
 - That the picture keeps the rules too. A still stone shows its lichen in every season. At Play, no drawn dome visibly rises from a second after the air turns warm until the next frost.
+- All that's under "Gestures", but for the limits on double clicks, small windows, colors and text. That's in Chromium, with its emulation of a phone and a trackpad, and not on a real one.
 - Where a gesture lays a trench or paints, the words about both, and that the panel fits eleven sizes of window, down to 320 by 568 pixels either way up.
 - That a cut's picture keeps up with the field, thaws from the top, leans and is mirrored, and that dabs and trails are drawn where they belong.
 - When "Put back" and B work, and that they leave the year, the pace, the slope, the rain, the chosen tool, the view and the trench alone. Also that a stone glides back the short way, that the arrows, the words and the cut follow, and that both buttons fit a phone and keep still as the words change.

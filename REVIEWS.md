@@ -1,5 +1,7 @@
 # Reviews
 
+Nothing below is still open. The three bugs and questions 6 and 7 have been fixed, and the owner settled the other questions with no change. README.md has the rules and the limits.
+
 ## 2027-01-08, after "Put back" (cdea502)
 
 One small bug, in the mouse's handling. I found none in the field's rules or in putting back.
