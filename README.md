@@ -18,7 +18,7 @@ To run it:
 
     stet run      # serves it at http://127.0.0.1:8080
     stet prove    # proves the rules
-    stet test     # takes about a quarter of an hour, since it draws in software
+    stet test     # takes about twenty minutes, since it draws in software
 
 With `--scripts`, the tests include those in test/, which need Python. They hold two mouse buttons at once and see whether the page is magnified, which a page test can't do.
 
@@ -124,7 +124,7 @@ These are only tested:
 - That a field still changes after 80 years, from one seed.
 - That the tools and the jumble do anything, where they put stones and water, and what else the wheel, the dish, the keys and the camera do.
 - That the picture keeps the rules too. A still stone shows its lichen in every season. At Play, no drawn dome visibly rises from a second after the air turns warm until the next frost.
-- All that's under "Gestures", but for the limits on double clicks, small windows, colors and text. That's in Chromium, with its emulation of a phone and a trackpad, and not on a real one.
+- All that's under "Gestures", in Chromium's emulation of a phone, a mouse and a trackpad. No test tries a real device, the browser's own zoom, or the limits other than the 150 ms.
 - Where a gesture lays a trench or paints, the words about both, and that the panel fits eleven sizes of window, down to 320 by 568 pixels either way up.
 - That a cut's picture keeps up with the field, thaws from the top, leans and is mirrored, and that dabs and trails are drawn where they belong.
 - When "Put back" and B work, and that they leave the year, the pace, the slope, the rain, the chosen tool, the view and the trench alone. Also that a stone glides back the short way, that the arrows, the words and the cut follow, and that both buttons fit a phone and keep still as the words change.

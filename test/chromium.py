@@ -106,7 +106,9 @@ class Tab:
                 return reply["result"]
 
     def evaluate(self, code):
-        reply = self.send("Runtime.evaluate", expression=code, awaitPromise=True, returnByValue=True)
+        reply = self.send(
+            "Runtime.evaluate", expression=code, awaitPromise=True, returnByValue=True
+        )
         assert "exceptionDetails" not in reply, reply
         return reply["result"].get("value")
 
@@ -118,7 +120,9 @@ class Tab:
 
     def settle(self):
         """Waits until the page has shown what came of the steps so far."""
-        self.evaluate("new Promise(done => requestAnimationFrame(() => requestAnimationFrame(done)))")
+        self.evaluate(
+            "new Promise(done => requestAnimationFrame(() => requestAnimationFrame(done)))"
+        )
 
     def rest(self, seconds):
         """Lets this much of the field's time go by, which counts 250 ms at most for a frame."""
@@ -143,8 +147,9 @@ class Tab:
     def touch(self, *paths, steps=4):
         """Each path is a finger's (from, to). They land together, slide and lift."""
         for step in range(steps + 1):
+            share = step / steps
             points = [
-                {"id": finger, "x": x + (to_x - x) * step / steps, "y": y + (to_y - y) * step / steps}
+                {"id": finger, "x": x + (to_x - x) * share, "y": y + (to_y - y) * share}
                 for finger, ((x, y), (to_x, to_y)) in enumerate(paths)
             ]
             kind = "touchMove" if step else "touchStart"

@@ -126,7 +126,8 @@ def any_chord_lets_go_of_the_wheel(tab):
     x, y = tab.point_in(".wheel")
 
     def on_rim(tenths):
-        return (x + 46 * math.cos(tenths * math.tau / 10), y + 46 * math.sin(tenths * math.tau / 10))
+        angle = tenths * math.tau / 10
+        return (x + 46 * math.cos(angle), y + 46 * math.sin(angle))
 
     for chord in CHORDS:
         before = phase(tab)

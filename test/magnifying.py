@@ -21,7 +21,7 @@ def spreading_on_the_controls(tab):
 
 
 def spreading_anywhere(tab, selector):
-    """Tries the middles of the elements in it, one for each patch of the window, and the corners."""
+    """Tries the middles of its elements, one for each patch of the window, and the corners."""
     points = tab.evaluate(f"""
       [...document.querySelectorAll("{selector} *")]
         .map(element => element.getBoundingClientRect())
