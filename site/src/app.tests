@@ -2,9 +2,10 @@ import shading { Vec2, vec2 }
 import test_tabs { BrowserTab, TestColor, css, open_tab, wait }
 import ./controls/keys
 import ./engine { first_field }
-import ./looking {
-  color_of, colors_at, field_after, look, middle, open_field, pixel_of, soil_where, stones_where,
-}
+import ./page_tests/helpers/pixels { color_of, colors_at, look }
+import ./page_tests/helpers/places { field_after, middle, pixel_of, soil_where, stones_where }
+import ./page_tests/helpers/steps { open_field }
+import ./page_tests/helpers/words { date_on, lit_pace }
 import ./rules/field { Field }
 import ./rules/ground { Setting }
 import ./rules/lattice
@@ -78,8 +79,6 @@ test "a second after the air turns warm, the domes have stopped coming through t
   look(tab)
   expect swept > 50 and colors_at(tab, domes).count(color => color.b < 180) < swept * 11 / 10
 }
-
-pub fn date_on(tab: BrowserTab) -> List<Text> { tab.texts(css(".hub > *")) }
 
 test "the buttons pause and hurry the years, and dragging the wheel brings the winter" {
   set_time_limit(5m)
@@ -377,10 +376,6 @@ test "a long press of P pauses" {
   tab.key_repeat("p")
   tab.key_up("p")
   expect tab.attribute("Pause", "aria-pressed") == "true"
-}
-
-pub fn lit_pace(tab: BrowserTab) -> Str? {
-  ["Pause", "Play", "Hurry"].first_where(pace => tab.attribute(pace, "aria-pressed") == "true")
 }
 
 fn fling_wheel(tab: BrowserTab) {

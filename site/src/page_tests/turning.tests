@@ -1,7 +1,7 @@
 // Turning the paused wheel by hand, in a window of 900 by 600, where it's 114 pixels across.
 import math { tau }
 import test_tabs { BrowserTab, css, wait }
-import ./looking { open_field }
+import ./helpers/steps { open_field }
 
 with test_tabs
 

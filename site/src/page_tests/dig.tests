@@ -1,12 +1,11 @@
 // Digging, as a visitor does it.
 import shading { Vec2, vec2 }
 import test_tabs { BrowserTab, TestColor, css, open_tab, role, wait }
-import ./looking {
-  colors_at, drag_between, field_after, field_canvas, look, middle, open_field, pixel_of, zoom_in,
-  zoomed,
-}
-import ./rules/lattice { cell_at }
-import ./scene/camera { Camera }
+import ../rules/lattice { cell_at }
+import ../scene/camera { Camera }
+import ./helpers/pixels { colors_at, look }
+import ./helpers/places { field_after, middle, pixel_of, zoomed }
+import ./helpers/steps { drag_between, field_canvas, open_field, zoom_in }
 
 with test_tabs
 

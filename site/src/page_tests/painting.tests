@@ -1,40 +1,16 @@
 // Painting, as a visitor does it.
-import shading { Vec2, vec2 }
-import test_tabs { BrowserTab, TestColor, css, wait }
-import ./engine { first_field }
-import ./looking { colors_at, drag_between, field_canvas, look, middle, open_field, pixel_of }
-import ./rules/field { Field }
-import ./rules/ground { Setting }
-import ./rules/lattice { center_of, way }
-import ./rules/stones { stone_count }
+import shading { vec2 }
+import test_tabs { TestColor, wait }
+import ../engine { first_field }
+import ../rules/field { Field }
+import ../rules/ground { Setting }
+import ../rules/lattice { center_of, way }
+import ./helpers/pixels { colors_at, look }
+import ./helpers/places { middle, pixel_of, stones_along }
+import ./helpers/steps { drag_between, field_canvas, open_field, open_with_paint }
+import ./helpers/words { tally }
 
 with test_tabs
-
-pub fn open_with_paint() -> BrowserTab {
-  tab = open_field()
-  for key in ["p", "5"] { tab.press(key) }
-  tab
-}
-
-// The words in the next frame.
-pub fn tally(tab: BrowserTab) -> Text {
-  wait(250ms)
-  tab.texts(css(".tally p")).join(" ").trim()
-}
-
-// The stones that are within 30 cm of a path, found by stopping every centimeter along it.
-pub fn stones_along(field: Field, path: [Vec2]) -> List<Int> {
-  var stops: List<Vec2> = [path[0]]
-  for k in 1..path.size {
-    count = ((path[k] - path[k - 1]).length() * 10).to_int_clamped()
-    for stop in 1..=count { stops.push(path[k - 1].mix(path[k], F32(stop) / F32(count))) }
-  }
-
-  List.filled_by(stone_count, id => id).filter(id => {
-    place = center_of(field.stones.all[id].cell)
-    stops.any(stop => way(stop, place).length() <= 3)
-  })
-}
 
 test "U paints the stones within 30 cm of the middle, U again does nothing, and W washes them" {
   set_time_limit(10m)

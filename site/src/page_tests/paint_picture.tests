@@ -1,43 +1,16 @@
 // The dabs and the trails, read from the page's pixels.
-import shading { Vec2, direction, vec2 }
-import test_tabs { BrowserTab, TestColor, wait }
-import ./cut_picture { cut_color, cut_size }
-import ./engine { Engine, first_field }
-import ./looking { colors_at, drag_between, look, middle, open_field, zoom_in, zoomed }
-import ./painting { stones_along }
-import ./rules/ground { Setting }
-import ./rules/lattice { center_of }
-import ./rules/paint { Trail }
-import ./rules/trench { Trench }
-import ./scene/rocks { dab_place, resting_place }
-import ./scene/section { Section }
-import ./scene/section_look { Layout }
+import shading { vec2 }
+import test_tabs { BrowserTab, wait }
+import ../engine { Engine, first_field }
+import ../rules/ground { Setting }
+import ../rules/lattice { center_of }
+import ../rules/paint { Trail }
+import ../scene/rocks { dab_place, resting_place }
+import ./helpers/pixels { colors_at, dabs_in_cut, is_ink, is_paint, look }
+import ./helpers/places { middle, stones_along, zoomed }
+import ./helpers/steps { drag_between, open_field, zoom_in }
 
 with test_tabs
-
-pub fn is_paint(color: TestColor) -> Bool { color.r < 130 and color.g > 205 and color.b > 225 }
-
-// Whether each stone in the cut has a dab, and then whether it should.
-pub fn dabs_in_cut(
-  tab: BrowserTab,
-  engine: Engine,
-  painted: [Int],
-  center: Vec2 = middle,
-) -> List<(Bool, Bool)> {
-  section = Section(engine.cut(Trench(center, center)))
-  layout = Layout(cut_size(tab), section, Vec2.zero())
-  var found = List<(Bool, Bool)>()
-  for k, core in section.cut.cores {
-    stone = core.stone else continue
-    around =
-      List.filled_by(8, step => direction(F32(step) * 0.785) * 0.22 * layout.stone_scale(section))
-    has_dab =
-      around.any(offset => is_paint(cut_color(tab, layout.stone_middle(section, k) + offset)))
-    found.push((has_dab, painted.has(stone.id)))
-  }
-
-  found
-}
 
 test "just the painted stones have dabs, in the field and the cut, in every season until a wash" {
   set_time_limit(20m)
@@ -73,8 +46,6 @@ test "just the painted stones have dabs, in the field and the cut, in every seas
     expect in_cut.any(((has_dab, _)) => has_dab) == (season < 4)
   }
 }
-
-pub fn is_ink(color: TestColor) -> Bool { color.b > 195 and color.b > color.r + 90 }
 
 // The top of the field is in the middle of this view.
 const top_side = vec2(48.25, -1.77)

@@ -2,10 +2,12 @@
 import math { tau }
 import shading { Vec2, cos, direction, vec2 }
 import test_tabs { wait }
-import ./engine { first_field }
-import ./looking { colors_at, is_in_view, look, open_field, stones_where, zoom_in, zoomed }
-import ./rules/field { Field }
-import ./rules/lattice { cell_at, cell_count, center_of }
+import ../engine { first_field }
+import ../rules/field { Field }
+import ../rules/lattice { cell_at, cell_count, center_of }
+import ./helpers/pixels { colors_at, look }
+import ./helpers/places { is_in_view, stones_where, zoomed }
+import ./helpers/steps { open_field, zoom_in }
 
 with test_tabs
 

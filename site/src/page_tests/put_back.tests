@@ -1,20 +1,19 @@
 // Putting the painted stones back, as a visitor does it.
 import shading { Vec2, direction, vec2 }
 import test_tabs { BrowserTab, TestColor, css, wait }
-import ./app { date_on, lit_pace }
-import ./cut_picture { cut_color, cut_size }
-import ./engine { Engine }
-import ./looking { colors_at, drag_between, look, middle, open_field, zoom_in }
-import ./paint_picture { dabs_in_cut, is_ink, is_paint }
-import ./painting { open_with_paint, tally }
-import ./rules/ground { Setting }
-import ./rules/lattice { center_of, way }
-import ./rules/paint { Trail }
-import ./rules/stones { Stone }
-import ./rules/trench { Trench }
-import ./scene/rocks { path_of, resting_place }
-import ./scene/section { Section }
-import ./scene/section_look { Layout }
+import ../engine { Engine }
+import ../rules/ground { Setting }
+import ../rules/lattice { center_of, way }
+import ../rules/paint { Trail }
+import ../rules/stones { Stone }
+import ../rules/trench { Trench }
+import ../scene/rocks { path_of, resting_place }
+import ../scene/section { Section }
+import ../scene/section_look { Layout }
+import ./helpers/pixels { colors_at, cut_color, cut_size, dabs_in_cut, is_ink, is_paint, look }
+import ./helpers/places { middle }
+import ./helpers/steps { drag_between, open_field, open_with_paint, zoom_in }
+import ./helpers/words { date_on, lit_pace, tally }
 
 with test_tabs
 

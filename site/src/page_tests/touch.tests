@@ -1,7 +1,7 @@
 // What fingers do on a phone of 390 by 750. Places are in pixels from its top left.
 import test_tabs { BrowserTab, css, wait }
-import ./looking { open_field }
-import ./painting { tally }
+import ./helpers/steps { open_field }
+import ./helpers/words { tally }
 
 with test_tabs
 

@@ -1,28 +1,18 @@
 // The picture in the trench's panel, read from its pixels.
 import shading { Vec2, vec2 }
 import test_tabs { BrowserTab, TestColor, css, wait }
-import ./engine { Engine }
-import ./lichen { name_of, vividness }
-import ./looking { drag_between, look, middle, open_field }
-import ./rules/cut { Core }
-import ./rules/ground { Setting }
-import ./rules/trench { Trench }
-import ./scene/rocks { color_for }
-import ./scene/section { Section }
-import ./scene/section_look { Layout }
+import ../engine { Engine }
+import ../rules/cut { Core }
+import ../rules/ground { Setting }
+import ../rules/trench { Trench }
+import ../scene/rocks { color_for }
+import ../scene/section { Section }
+import ../scene/section_look { Layout }
+import ./helpers/pixels { cut_color, cut_size, look, name_of, vividness }
+import ./helpers/places { middle }
+import ./helpers/steps { drag_between, open_field }
 
 with test_tabs
-
-const cut_canvas = ".cut canvas"
-
-pub fn cut_color(tab: BrowserTab, pixel: Vec2) -> TestColor {
-  tab.color_at(css(cut_canvas), F64(pixel.x), F64(pixel.y))
-}
-
-pub fn cut_size(tab: BrowserTab) -> Vec2 {
-  box = tab.bounding_box(css(cut_canvas))
-  vec2(F32(box.width), F32(box.height))
-}
 
 // What a visitor would call a color of the wall, going by the key.
 fn stuff_of(color: TestColor) -> Str {

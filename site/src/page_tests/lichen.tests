@@ -1,26 +1,14 @@
 // The lichen as a visitor sees it, read from the page's pixels.
 import test_tabs { BrowserTab, TestColor, css, wait }
-import ./looking { colors_at, field_after, is_in_view, look, open_field, zoom_in, zoomed }
-import ./rules/field { Field }
-import ./rules/ground { Setting }
-import ./rules/stones { Stone, full_lichen }
-import ./scene/rocks { color_for, open_tops }
+import ../rules/field { Field }
+import ../rules/ground { Setting }
+import ../rules/stones { Stone, full_lichen }
+import ../scene/rocks { color_for, open_tops }
+import ./helpers/pixels { colors_at, look, name_of, vividness }
+import ./helpers/places { field_after, is_in_view, zoomed }
+import ./helpers/steps { open_field, zoom_in }
 
 with test_tabs
-
-pub fn vividness(color: TestColor) -> Int {
-  max(max(color.r, color.g), color.b) - min(min(color.r, color.g), color.b)
-}
-
-// What a visitor would call it, in summer. The gaps between the hues have no name.
-pub fn name_of(color: TestColor) -> Text {
-  (red, green) = (color.r - color.b, color.g - color.b)
-  if vividness(color) < 36 { return "bare" }
-  if green > 0 and red * 100 < green * 80 { return "green" }
-  if red * 75 < green * 100 < red * 108 { return "yellow" }
-  if red * 15 < green * 100 < red * 67 { return "orange" }
-  "unclear: {color.r} {color.g} {color.b}"
-}
 
 // The stones in plain view that are wanted, each with the color on its top that scores highest.
 fn stones_seen(
