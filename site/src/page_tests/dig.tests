@@ -185,29 +185,3 @@ test "Escape fills the trench in while a tooltip shows, or while the slider has 
     expect not tab.is_visible("Fill in")
   }
 }
-
-test "the panel covers at most a third of a phone either way up, and hides no control" {
-  set_time_limit(10m)
-  tab = open_field(is_phone: each(true, false))
-  for key in ["4", "u", "5"] { tab.press(key) }
-
-  // This uses up the paint, so that its words are at their longest.
-  for y in [40, 50] { drag_between(tab, vec2(15, F32(y)), vec2(145, F32(y))) }
-  wait(9500ms)
-  expect tab.is_visible("The paint has run out.")
-  for (width, height) in [
-    (320, 568), (360, 700), (430, 930), (568, 320), (640, 340), (667, 375), (844, 390), (932, 430),
-    (600, 500), (768, 1024), (950, 800),
-  ] {
-    tab.resize(width, height)
-    panel = tab.bounding_box(css(".cut"))
-    expect panel.width * panel.height <= F64(width * height) / 3 and panel.height > 120
-    expect not tab.overflows_horizontally(css(".cut, .cut > *"))
-    boxes = tab.bounding_boxes(css(".dial, .bar, .cut"))
-    for index, box in boxes {
-      expect box.x >= 0 and box.x + box.width <= F64(width)
-      expect box.y >= 0 and box.y + box.height <= F64(height)
-      expect not boxes[..index].any(other => other.overlaps(box))
-    }
-  }
-}

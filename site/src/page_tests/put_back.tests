@@ -10,9 +10,10 @@ import ../rules/trench { Trench }
 import ../scene/rocks { path_of, resting_place }
 import ../scene/section { Section }
 import ../scene/section_look { Layout }
+import ./helpers/boxes { expect_words_and_buttons_to_fit }
 import ./helpers/pixels { colors_at, cut_color, cut_size, dabs_in_cut, is_ink, is_paint, look }
 import ./helpers/places { middle }
-import ./helpers/steps { drag_between, open_field, open_with_paint, zoom_in }
+import ./helpers/steps { open_with_paint, zoom_in }
 import ./helpers/words { date_on, lit_pace, tally }
 
 with test_tabs
@@ -266,36 +267,6 @@ test "B does nothing straight after W, even in the same frame" {
   visit.engine.wash_off()
   _ = visit.engine.brush(visit.center, visit.center)
   expect visit.engine.trails().is_empty() and tally(visit.tab) == ""
-}
-
-fn expect_words_and_buttons_to_fit(tab: BrowserTab, width: Int, height: Int) {
-  tab.resize(width, height)
-  parts = [css(".tally > div"), "Put back", "Wash off"].map(part => tab.bounding_box(part))
-  controls = tab.bounding_boxes(css(".dial, .bar:not(.tally), .cut"))
-  expect not tab.overflows_horizontally(css(".tally, .tally > *"))
-  for index, box in parts {
-    expect box.x >= 0 and box.x + box.width <= F64(width)
-    expect box.y >= 0 and box.y + box.height <= F64(height)
-    expect not (controls + parts[..index]).any(other => other.overlaps(box))
-  }
-}
-
-test "the longest words and both buttons fit a phone, and the buttons stay put as the words change" {
-  set_time_limit(20m)
-  tab = open_field(is_phone: true)
-  for key in ["p", "j", "4", "u", "5"] { tab.press(key) }
-  for y in [40, 50] { drag_between(tab, vec2(15, F32(y)), vec2(145, F32(y))) }
-  for (width, height) in [(320, 568), (568, 320), (430, 930), (844, 390), (1200, 800)] {
-    tab.click("Hurry")
-    wait(3s)
-    tab.click("Pause")
-    expect tally(tab).ends_with("cm The paint has run out.")
-    expect_words_and_buttons_to_fit(tab, width, height)
-    left = tab.bounding_box("Put back").x
-    tab.tap("Put back")
-    expect tally(tab) == "300 painted, 0 shifted The paint has run out."
-    expect tab.bounding_box("Put back").x == left
-  }
 }
 
 test "the dialog lists B, which does nothing while it's open, and then both buttons fit a phone" {

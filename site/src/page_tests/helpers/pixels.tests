@@ -5,7 +5,7 @@ import ../../engine { Engine }
 import ../../rules/trench { Trench }
 import ../../scene/section { Section }
 import ../../scene/section_look { Layout }
-import ./places { is_in_view, middle, pixel_of }
+import ./places { circle, is_in_view, middle, pixel_of }
 import ./steps { field_canvas }
 
 // Drawing is slow in a test, so it's only on for the frame that is looked at.
@@ -78,3 +78,7 @@ pub fn dabs_in_cut(
 
   found
 }
+
+pub fn is_blue(color: TestColor) -> Bool { color.b > color.r + 40 }
+
+pub fn is_pool(tab: BrowserTab, place: Vec2) -> Bool { is_blue(color_of(tab, circle(place, 1.5))) }

@@ -58,3 +58,22 @@ pub fn stones_along(field: Field, path: [Vec2]) -> List<Int> {
     stops.any(stop => way(stop, place).length() <= 3)
   })
 }
+
+pub fn circle(center: Vec2, radius: F32) -> List<Vec2> {
+  List.filled_by(12, k => center + shading.direction(F32(k) * 0.52) * radius)
+}
+
+pub fn count_within(places: [Vec2], center: Vec2) -> Int {
+  places.count(place => (place - center).length() < 3.5)
+}
+
+pub fn best_near(center: Vec2, places: [Vec2], score: fn(Vec2) -> Int) -> Vec2 {
+  places.filter(place => (place - center).length() < 16).max_by(score) else panic("none is near")
+}
+
+// The moss with the fewest stones round it, near each of these places.
+pub fn open_moss_near(centers: [Vec2]) -> List<Vec2> {
+  field = first_field()
+  (moss, stones) = (soil_where(field, plot => plot.water < 600), stones_where(field, _ => true))
+  centers.map(center => best_near(center, moss, place => -count_within(stones, place)))
+}

@@ -35,3 +35,7 @@ pub fn zoom_in(tab: BrowserTab, presses: Int) -> F32 {
   for _ in 0..presses { tab.press("i") }
   F32(1.25).powi(presses)
 }
+
+pub fn point_at_place(tab: BrowserTab, place: Vec2) {
+  tab.point_at(css("canvas"), F64(pixel_of(place).x), F64(pixel_of(place).y))
+}

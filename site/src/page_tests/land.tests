@@ -1,0 +1,59 @@
+// Tilting the ground, and setting the rain.
+import test_tabs { css, open_tab, wait }
+import ../rules/ground { Setting }
+import ../rules/slope { Slope }
+import ./helpers/pixels { color_of, look }
+import ./helpers/places { field_after, stones_where }
+import ./helpers/steps { open_field }
+
+with test_tabs
+
+test "the dish and the rain slider change how the stones are sorted" {
+  set_time_limit(20m)
+  tab = open_field()
+  tab.click("Pause")
+  tab.type("Rain", "90")
+  tab.point_at(css(".dish"), 100.0, 52.0)
+  tab.pointer_down()
+  tab.pointer_up()
+  expect tab.is_visible("20° slope")
+  tab.click("Hurry")
+  wait(6s)
+  tab.click("Pause")
+  tab.click(css(".dish"))
+  expect tab.is_visible("Flat")
+  wait(2s)
+  look(tab)
+
+  steep_and_wet = field_after(6 * 96, Setting { slope: Slope { x: 100 }, rain: 90 })
+  for other_setting in [Setting { rain: 90 }, Setting { slope: Slope { x: 100 } }] {
+    other = field_after(6 * 96, other_setting).stones
+    only_here = stones_where(steep_and_wet, stone => other.count_around(stone.cell) == 0)
+    expect color_of(tab, only_here).r > 140
+  }
+}
+
+test "the arrows level the ground again after the ball has run along the rim" {
+  tab = open_tab("/")
+  for key in "right right right right down down".words() { tab.press(key) }
+  expect tab.texts(css(".dish")) == ["20° slope"]
+  for key in "left left left left up up".words() { tab.press(key) }
+  expect tab.texts(css(".dish")) == ["Flat"]
+}
+
+test "the words by the slider say how much rain there is, and fit it on a phone either way up" {
+  (width, height) = each((360, 700), (640, 340), (1200, 800))
+  tab = open_tab("/")
+  tab.resize(width, height)
+  for (rain, words) in [
+    ("0", "No rain"), ("20", "Light rain"), ("50", "Moderate rain"), ("100", "Heavy rain"),
+  ] {
+    tab.type("Rain", rain)
+    expect tab.texts(css("label.bar")) == [words]
+    (bar, text) = (tab.bounding_box(css("label.bar")), tab.bounding_box(css("label.bar small")))
+    slider = tab.bounding_box("Rain")
+    expect text.y >= bar.y and not text.overlaps(slider)
+    expect slider.y + slider.height <= bar.y + bar.height
+    expect not tab.overflows_horizontally(css("label.bar small"))
+  }
+}
