@@ -10,7 +10,7 @@ import ../scene/section { Section }
 import ../scene/section_look { Layout }
 import ./helpers/pixels { cut_color, cut_size, look, name_of, vividness }
 import ./helpers/places { middle }
-import ./helpers/steps { drag_between, open_field }
+import ./helpers/steps { drag_between, open_field, open_paused }
 
 with test_tabs
 
@@ -135,8 +135,7 @@ fn surface_at(tab: BrowserTab, along: F32) -> Int {
 
 test "a cut has its dome and its stones' lichen, is mirrored from the other end, and leans" {
   set_time_limit(20m)
-  (tab, section) = (open_field(), section_of(Engine(), across_ring))
-  for key in ["p", "4"] { tab.press(key) }
+  (tab, section) = (open_paused(holding: :dig), section_of(Engine(), across_ring))
   drag_between(tab, across_ring.a, across_ring.b)
   look(tab)
   size = cut_size(tab)
@@ -189,8 +188,8 @@ fn stones_drawn(tab: BrowserTab, section: Section) -> List<Bool> {
 test "the cut has the stones that lie there now, after a jumble, a new panel and a new GPU" {
   set_time_limit(20m)
   var engine = Engine()
-  (tab, trench) = (open_field(), Trench(vec2(30, 50.5), vec2(130, 50.5)))
-  for key in ["p", "4", "u"] { tab.press(key) }
+  (tab, trench) = (open_paused(holding: :dig), Trench(vec2(30, 50.5), vec2(130, 50.5)))
+  tab.press("u")
   look(tab)
 
   // This leaves the picture no room at all.

@@ -5,15 +5,9 @@ import ../rules/lattice { cell_at }
 import ../scene/camera { Camera }
 import ./helpers/pixels { colors_at, look }
 import ./helpers/places { field_after, middle, pixel_of, zoomed }
-import ./helpers/steps { drag_between, field_canvas, open_field, zoom_in }
+import ./helpers/steps { drag_between, field_canvas, open_paused, zoom_in }
 
 with test_tabs
-
-fn open_with_spade() -> BrowserTab {
-  tab = open_field()
-  for key in ["p", "4"] { tab.press(key) }
-  tab
-}
 
 fn is_chalk(color: TestColor) -> Bool { min(min(color.r, color.g), color.b) > 235 }
 
@@ -43,7 +37,7 @@ const half_of_usual = vec2(15, 0)
 
 test "U lays 3 m across the middle, a drag replaces that, and Escape fills it in" {
   set_time_limit(10m)
-  tab = open_with_spade()
+  tab = open_paused(holding: :dig)
   tab.press("u")
   look(tab)
   expect has_trench(tab, middle - half_of_usual, middle + half_of_usual)
@@ -61,7 +55,7 @@ test "U lays 3 m across the middle, a drag replaces that, and Escape fills it in
 
 test "a finger digs from where it came down, and a pinch or an interrupted touch digs nothing" {
   set_time_limit(10m)
-  (tab, a, b) = (open_with_spade(), vec2(60, 60), vec2(90, 70))
+  (tab, a, b) = (open_paused(holding: :dig), vec2(60, 60), vec2(90, 70))
   tab.finger_down(field_canvas(), F64(pixel_of(a).x), F64(pixel_of(a).y))
   tab.finger_move(field_canvas(), F64(pixel_of(b).x), F64(pixel_of(b).y))
   tab.finger_up()
@@ -82,7 +76,7 @@ test "a finger digs from where it came down, and a pinch or an interrupted touch
 
 test "a trench stays on its ground through a pan, a zoom and a jumble" {
   set_time_limit(10m)
-  (tab, a, b) = (open_with_spade(), vec2(70, 60), vec2(100, 55))
+  (tab, a, b) = (open_paused(holding: :dig), vec2(70, 60), vec2(100, 55))
   drag_between(tab, a, b)
   for key in ["shift+right", "shift+right", "j"] { tab.press(key) }
   zoom = zoom_in(tab, 2)
@@ -92,7 +86,7 @@ test "a trench stays on its ground through a pan, a zoom and a jumble" {
 
 test "a trench stays on its ground when that's tilted" {
   set_time_limit(10m)
-  (tab, a, b) = (open_with_spade(), vec2(70, 60), vec2(125, 55))
+  (tab, a, b) = (open_paused(holding: :dig), vec2(70, 60), vec2(125, 55))
   drag_between(tab, a, b)
 
   // The picture dims the downhill side, so this leaves the line uphill.
@@ -115,7 +109,7 @@ test "a trench stays on its ground when that's tilted" {
 
 test "a trench that goes off one side of the view shows where it comes back at the other" {
   set_time_limit(10m)
-  tab = open_with_spade()
+  tab = open_paused(holding: :dig)
   drag_between(tab, vec2(50, 55), vec2(110, 55))
   for _ in 0..20 { tab.press("shift+right") }
   look(tab)
@@ -126,7 +120,7 @@ fn words_on(tab: BrowserTab) -> List<Text> { tab.texts(css(".cut header :is(stro
 
 test "the words follow the frost, and speak only of soil once the stones are swept away" {
   set_time_limit(10m)
-  tab = open_with_spade()
+  tab = open_paused(holding: :dig)
   tab.press("u")
   wait(250ms)
   expect words_on(tab) == ["3 m", "Frozen: 0% under stones, 3% in soil"]

@@ -5,7 +5,7 @@ import test_tabs { BrowserTab, css, wait }
 import ../engine { first_field }
 import ./helpers/pixels { color_of, is_pool, look }
 import ./helpers/places { count_within, middle, open_moss_near, pixel_of, stones_where }
-import ./helpers/steps { open_field, point_at_place }
+import ./helpers/steps { open_field, open_paused, point_at_place }
 
 with test_tabs
 
@@ -43,8 +43,7 @@ fn stroke(tab: BrowserTab, place: Vec2, length: F64, time: Duration) {
 
 test "a quick flick of a finger works the tool" {
   set_time_limit(5m)
-  (tab, moss) = (open_field(), open_moss_near([vec2(120, 30)])[0])
-  for key in ["p", "3"] { tab.press(key) }
+  (tab, moss) = (open_paused(holding: :tool(:water)), open_moss_near([vec2(120, 30)])[0])
   stroke(tab, moss, 40.0, 100ms)
   wait(2s)
   look(tab)
@@ -55,8 +54,7 @@ test "any touch of one finger works the tool, however long or far it goes" {
   set_time_limit(5m)
   places = open_moss_near([vec2(40, 35), vec2(80, 45), vec2(120, 30), vec2(100, 65)])
   touches = [(0.0, 0ms), (30.0, 0ms), (0.0, 600ms), (30.0, 600ms)]
-  tab = open_field()
-  for key in ["p", "3"] { tab.press(key) }
+  tab = open_paused(holding: :tool(:water))
 
   // A press that began off the field doesn't count.
   tab.hover(css("h1"))

@@ -5,7 +5,7 @@ import ../controls/keys
 import ../engine { first_field }
 import ./helpers/pixels { color_of, is_pool, look }
 import ./helpers/places { best_near, circle, count_within, middle, open_moss_near, stones_where }
-import ./helpers/steps { open_field }
+import ./helpers/steps { open_field, open_paused }
 import ./helpers/words { date_on }
 
 with test_tabs
@@ -41,8 +41,7 @@ test "holding a key does what one press does, unless it moves something a step a
 
 test "someone with only a keyboard can use a tool" {
   set_time_limit(5m)
-  tab = open_field()
-  for key in ["p", "3"] { tab.press(key) }
+  tab = open_paused(holding: :tool(:water))
   look(tab)
   expect not is_pool(tab, middle)
 

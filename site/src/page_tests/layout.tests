@@ -1,8 +1,8 @@
 // The controls and the panels fit the window, and none hides another.
 import shading { vec2 }
 import test_tabs { css, open_tab, wait }
-import ./helpers/boxes { expect_words_and_buttons_to_fit }
-import ./helpers/steps { drag_between, open_field }
+import ./helpers/boxes { expect_to_fit, expect_words_and_buttons_to_fit }
+import ./helpers/steps { Screen, drag_between, open_field }
 import ./helpers/words { tally }
 
 with test_tabs
@@ -11,16 +11,12 @@ test "the controls fit a phone, either way up" {
   (width, height) = each((360, 700), (640, 340))
   tab = open_tab("/")
   tab.resize(width, height)
-  boxes = tab.bounding_boxes(css(".dial, .bar"))
-  for index, box in boxes {
-    expect box.x >= 0 and box.x + box.width <= F64(width) and box.y + box.height <= F64(height)
-    expect not boxes[..index].any(other => other.overlaps(box))
-  }
+  expect_to_fit(tab, [css(".dial, .bar")], width, height)
 }
 
 test "the panel covers at most a third of a phone either way up, and hides no control" {
   set_time_limit(10m)
-  tab = open_field(is_phone: each(true, false))
+  tab = open_field(screen: each(Screen.small_touch, Screen.small))
   for key in ["4", "u", "5"] { tab.press(key) }
 
   // This uses up the paint, so that its words are at their longest.
@@ -35,18 +31,13 @@ test "the panel covers at most a third of a phone either way up, and hides no co
     panel = tab.bounding_box(css(".cut"))
     expect panel.width * panel.height <= F64(width * height) / 3 and panel.height > 120
     expect not tab.overflows_horizontally(css(".cut, .cut > *"))
-    boxes = tab.bounding_boxes(css(".dial, .bar, .cut"))
-    for index, box in boxes {
-      expect box.x >= 0 and box.x + box.width <= F64(width)
-      expect box.y >= 0 and box.y + box.height <= F64(height)
-      expect not boxes[..index].any(other => other.overlaps(box))
-    }
+    expect_to_fit(tab, [css(".dial, .bar, .cut")], width, height)
   }
 }
 
 test "the longest words and both buttons fit a phone, and the buttons stay put as the words change" {
   set_time_limit(20m)
-  tab = open_field(is_phone: true)
+  tab = open_field(screen: :small_touch)
   for key in ["p", "j", "4", "u", "5"] { tab.press(key) }
   for y in [40, 50] { drag_between(tab, vec2(15, F32(y)), vec2(145, F32(y))) }
   for (width, height) in [(320, 568), (568, 320), (430, 930), (844, 390), (1200, 800)] {

@@ -7,14 +7,14 @@ import ../rules/ground { Setting }
 import ../rules/lattice { center_of, way }
 import ./helpers/pixels { colors_at, look }
 import ./helpers/places { middle, pixel_of, stones_along }
-import ./helpers/steps { drag_between, field_canvas, open_field, open_with_paint }
+import ./helpers/steps { drag_between, field_canvas, open_field, open_paused }
 import ./helpers/words { tally }
 
 with test_tabs
 
 test "U paints the stones within 30 cm of the middle, U again does nothing, and W washes them" {
   set_time_limit(10m)
-  (tab, count) = (open_with_paint(), stones_along(first_field(), [middle]).size)
+  (tab, count) = (open_paused(holding: :paint), stones_along(first_field(), [middle]).size)
   expect tally(tab) == "" and count > 5
   for _ in 0..2 {
     tab.press("u")
@@ -51,7 +51,7 @@ fn cells_of(field: Field, ids: [Int]) -> List<Int> { ids.map(id => Int(field.sto
 test "the words follow a painted line through ten years, a sweep and a jumble" {
   set_time_limit(20m)
   var field = first_field()
-  (tab, from, to) = (open_with_paint(), vec2(50, 40), vec2(90, 70))
+  (tab, from, to) = (open_paused(holding: :paint), vec2(50, 40), vec2(90, 70))
   tab.press("j")
   field.jumble(Setting {})
   drag_between(tab, from, to)
@@ -83,7 +83,7 @@ test "the words follow a painted line through ten years, a sweep and a jumble" {
 
 test "the paint runs out at 300, and works again after it's washed off" {
   set_time_limit(10m)
-  tab = open_with_paint()
+  tab = open_paused(holding: :paint)
   drag_between(tab, vec2(15, 40), vec2(100, 40))
   expect tally(tab).ends_with("painted, 0 shifted")
   for y in [50, 60] { drag_between(tab, vec2(45, F32(y)), vec2(145, F32(y))) }
@@ -95,7 +95,7 @@ test "the paint runs out at 300, and works again after it's washed off" {
 
 test "a quick finger paints every bend of its path, a pinch paints nothing, and nor does a hover" {
   set_time_limit(10m)
-  (tab, path) = (open_with_paint(), [vec2(50, 40), vec2(70, 60), vec2(90, 40)])
+  (tab, path) = (open_paused(holding: :paint), [vec2(50, 40), vec2(70, 60), vec2(90, 40)])
   for place in path {
     tab.point_at(field_canvas(), F64(pixel_of(place).x), F64(pixel_of(place).y))
   }
@@ -118,7 +118,7 @@ test "a quick finger paints every bend of its path, a pinch paints nothing, and 
 
 test "a pointer that's held still paints the ground that the keys move under it" {
   set_time_limit(10m)
-  tab = open_with_paint()
+  tab = open_paused(holding: :paint)
   tab.point_at(field_canvas(), 320.0, 200.0)
   tab.pointer_down()
   for _ in 0..5 { tab.press("shift+right") }

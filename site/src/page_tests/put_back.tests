@@ -13,7 +13,7 @@ import ../scene/section_look { Layout }
 import ./helpers/boxes { expect_words_and_buttons_to_fit }
 import ./helpers/pixels { colors_at, cut_color, cut_size, dabs_in_cut, is_ink, is_paint, look }
 import ./helpers/places { middle }
-import ./helpers/steps { open_with_paint, zoom_in }
+import ./helpers/steps { open_paused, zoom_in }
 import ./helpers/words { date_on, lit_pace, tally }
 
 with test_tabs
@@ -25,7 +25,7 @@ type Visit { tab: BrowserTab, engine: Engine, center: Vec2, zoom: F32 = 1 }
 // Looks this many times to the right and down, and paints there.
 fn Visit.new(right: Int, down: Int, is_jumbled: Bool = false) -> Visit {
   var engine = Engine()
-  (tab, center) = (open_with_paint(), lattice.size / 2 + vec2(F32(right), F32(down)) * 4)
+  (tab, center) = (open_paused(holding: :paint), lattice.size / 2 + vec2(F32(right), F32(down)) * 4)
   if is_jumbled {
     tab.press("j")
     engine.jumble(Setting {})

@@ -6,7 +6,7 @@ import ../rules/ground { Setting }
 import ../rules/lattice
 import ./helpers/pixels { color_of, colors_at, is_blue, look }
 import ./helpers/places { best_near, circle, count_within, soil_where, stones_where }
-import ./helpers/steps { open_field, point_at_place }
+import ./helpers/steps { open_field, open_paused, point_at_place }
 
 with test_tabs
 
@@ -76,8 +76,8 @@ test "jumbling strews bare stones about, and then rings and lichen come back" {
 
 test "on a tilted field, water lands under the finger that pours it" {
   set_time_limit(5m)
-  tab = open_field()
-  for key in ["p", "3", "right", "right", "right", "right"] { tab.press(key) }
+  tab = open_paused(holding: :tool(:water))
+  for _ in 0..4 { tab.press("right") }
   under_finger = circle(vec2(26, 43), 2)
   look(tab)
   expect not colors_at(tab, under_finger).any(is_blue)

@@ -1,16 +1,9 @@
 // What fingers do on a phone of 390 by 750. Places are in pixels from its top left.
 import test_tabs { BrowserTab, css, wait }
-import ./helpers/steps { open_field }
+import ./helpers/steps { open_paused }
 import ./helpers/words { tally }
 
 with test_tabs
-
-fn open_phone() -> BrowserTab {
-  tab = open_field(is_phone: true)
-  tab.resize(390, 750)
-  tab.press("p")
-  tab
-}
 
 // Everything is inside it, so a finger lands on whatever is at its place.
 fn page() -> Text { css("body") }
@@ -29,7 +22,7 @@ fn trench(tab: BrowserTab) -> Text {
 
 test "a tap where Fill in is about to appear digs, and a second tap fills the trench in" {
   set_time_limit(5m)
-  tab = open_phone()
+  tab = open_paused(screen: :phone)
   tab.tap("Dig")
   touch(tab, 350.0, 120.0, 0ms)
   expect trench(tab) == "3 m"
@@ -40,7 +33,7 @@ test "a tap where Fill in is about to appear digs, and a second tap fills the tr
 
 test "a finger that rests where Wash off is about to appear leaves its paint" {
   set_time_limit(5m)
-  tab = open_phone()
+  tab = open_paused(screen: :phone)
   tab.tap("Paint")
 
   // The button has to be drawn before the finger lifts.
@@ -52,7 +45,7 @@ test "a finger that rests where Wash off is about to appear leaves its paint" {
 
 test "no touch on the field presses a button that it brings up, in any window" {
   set_time_limit(10m)
-  (tab, (width, height)) = (open_phone(), each((390, 750), (844, 390), (1024, 768)))
+  (tab, (width, height)) = (open_paused(screen: :phone), each((390, 750), (844, 390), (1024, 768)))
   tab.resize(width, height)
   tab.set_frame_rate(10)
   always_there = tab.bounding_boxes(css("button"))
@@ -79,7 +72,7 @@ test "no touch on the field presses a button that it brings up, in any window" {
 
 test "a tap on the field takes the arrows back from the rain slider" {
   set_time_limit(5m)
-  tab = open_phone()
+  tab = open_paused(screen: :phone)
   tab.focus("Rain")
   touch(tab, 195.0, 400.0, 0ms)
   tab.press("right")
@@ -107,7 +100,8 @@ fn spread(tab: BrowserTab, still: (F64, F64), sliding: (F64, F64)) {
 
 test "a pinch across the panel's edge, or on the cut, zooms the field and works no tool" {
   set_time_limit(10m)
-  (tab, (tool, second_y)) = (open_phone(), each(("Dig", 390.0), ("Paint", 390.0), ("Dig", 240.0)))
+  (tab, (tool, second_y)) =
+    (open_paused(screen: :phone), each(("Dig", 390.0), ("Paint", 390.0), ("Dig", 240.0)))
   expect dig_across(tab) == "3.7 m"
   words = tab.texts(css(".cut header"))
   tab.tap(tool)
@@ -118,7 +112,7 @@ test "a pinch across the panel's edge, or on the cut, zooms the field and works 
 
 // The trench is 3.7 m, and Paint is chosen and has been used in the middle.
 fn open_with_panels() -> BrowserTab {
-  tab = open_phone()
+  tab = open_paused(screen: :phone)
   expect dig_across(tab) == "3.7 m"
   for key in ["5", "u"] { tab.press(key) }
   expect tally(tab) == "17 painted, 0 shifted"

@@ -4,7 +4,7 @@ import test_tabs { BrowserTab, css, open_tab, wait }
 import ../engine { first_field }
 import ./helpers/pixels { color_of, look }
 import ./helpers/places { soil_where }
-import ./helpers/steps { open_field }
+import ./helpers/steps { open_field, open_paused }
 import ./helpers/words { date_on, lit_pace }
 
 with test_tabs
@@ -82,14 +82,7 @@ test "P plays a paused wheel that has coasted to rest" {
   expect date_on(tab) == ["Summer", "Year 26"]
 }
 
-fn open_paused() -> BrowserTab {
-  tab = open_field()
-  tab.resize(900, 600)
-  tab.press("p")
-  tab
-}
-
-// x and y are measured from the wheel's center. In a window of 900 by 600 it's 114 pixels across.
+// x and y are measured from the wheel's center. On the large screen it's 114 pixels across.
 fn point_at(tab: BrowserTab, x: F64, y: F64) { tab.point_at(css(".wheel"), 57 + x, 57 + y) }
 
 // The year in the wheel's middle, plus how far its rim has turned.
@@ -102,7 +95,7 @@ fn years_on(tab: BrowserTab) -> F64 {
 
 test "a click that slips doesn't turn the wheel, and nor does a drag in its middle" {
   set_time_limit(10m)
-  tab = open_paused()
+  tab = open_paused(screen: :large)
   before = years_on(tab)
   for (x, slip) in [(1.0, 2.0), (10.0, 2.0), (46.0, 2.0), (10.0, 15.0)] {
     point_at(tab, x, 0.0)
@@ -134,12 +127,12 @@ fn years_in_half_turn(tab: BrowserTab, radius: F64) -> F64 {
 
 test "half a turn along the rim is half a year" {
   set_time_limit(5m)
-  expect (years_in_half_turn(open_paused(), 46.0) - 0.5).abs() < 0.001
+  expect (years_in_half_turn(open_paused(screen: :large), 46.0) - 0.5).abs() < 0.001
 }
 
 test "the dark middle ends about 32 pixels from the center" {
   set_time_limit(5m)
-  tab = open_paused()
+  tab = open_paused(screen: :large)
   expect years_in_half_turn(tab, 31.0) == 0
   expect (years_in_half_turn(tab, 34.0) - 0.5).abs() < 0.001
 }

@@ -1,23 +1,42 @@
 // What a visitor does: opening the page, and working it by the pointer and the keys.
 import shading { Vec2 }
 import test_tabs { BrowserTab, css, open_blank_tab }
+import ../../rules/gear { Gear }
 import ./places { pixel_of }
 
-pub fn open_field(is_phone: Bool = false) -> BrowserTab {
+// places.tests gives its pixels for the first two.
+pub table Screen | width: Int | height: Int | has_touch: Bool {
+  small          | 640        | 400         | false
+  small_touch    | 640        | 400         | true
+  large          | 900        | 600         | false
+  phone          | 390        | 750         | true
+}
+
+// The opening field, at Play, with four frames a second.
+pub fn open_field(screen: Screen = :small) -> BrowserTab {
   tab = open_blank_tab()
-  if is_phone { tab.add_touch_screen() }
+  if screen.has_touch { tab.add_touch_screen() }
   tab.add_gpu()
-  tab.resize(640, 400)
+  tab.resize(screen.width, screen.height)
   tab.set_frame_rate(4)
   tab.set_gpu_drawing(false)
   tab.visit("/")
   tab
 }
 
-pub fn open_with_paint() -> BrowserTab {
-  tab = open_field()
-  for key in ["p", "5"] { tab.press(key) }
+pub fn open_paused(screen: Screen = :small, holding: Gear? = none) -> BrowserTab {
+  tab = open_field(screen: screen)
+  tab.press("p")
+  if holding is some(gear) { tab.press(key_for(gear)) }
   tab
+}
+
+table key_for(gear: Gear) -> Str {
+  :tool(:scatter) => "1"
+  :tool(:sweep)   => "2"
+  :tool(:water)   => "3"
+  :dig            => "4"
+  :paint          => "5"
 }
 
 pub fn field_canvas() -> Text { css("main > canvas") }
