@@ -3,7 +3,6 @@ import shading { Vec2, vec2 }
 import test_tabs { BrowserTab, TestColor, css, wait }
 import ../engine { Engine }
 import ../rules/cut { Core }
-import ../rules/ground { Setting }
 import ../rules/trench { Trench }
 import ../scene/rocks { color_for }
 import ../scene/section { Section }
@@ -11,6 +10,7 @@ import ../scene/section_look { Layout }
 import ./helpers/pixels { cut_color, cut_size, look, name_of, vividness }
 import ./helpers/places { middle }
 import ./helpers/steps { drag_between, open_field, open_paused }
+import ./helpers/visit { Visit }
 
 with test_tabs
 
@@ -36,12 +36,6 @@ fn frozen_share(wall: [Str]) -> F64 {
   F64(wall.count(stuff => stuff == "frozen")) / F64(wall.count(stuff => stuff != "ice"))
 }
 
-fn advance(tab: BrowserTab, edit engine: Engine, ticks: Int) {
-  wait(250ms * (ticks - 1))
-  look(tab)
-  for _ in 0..ticks { engine.step(Setting {}) }
-}
-
 fn section_of(engine: Engine, trench: Trench) -> Section { Section(engine.cut(trench)) }
 
 // A core that's wide, and between two that are like it, so that no edge runs through its middle.
@@ -55,19 +49,19 @@ fn plain_cores(section: Section, is_wanted: fn(Core) -> Bool) -> List<Core> {
 
 test "the cut shows damp and dry soil, frost going down under the walls, and a thaw from the top" {
   set_time_limit(20m)
-  var engine = Engine()
-  (tab, trench) = (open_field(), Trench(middle, middle))
+  var visit = Visit(open_field())
+  (tab, trench) = (visit.tab, Trench(middle, middle))
   for key in ["4", "u"] { tab.press(key) }
-  advance(tab, edit engine, 20)
-  summer = section_of(engine, trench)
+  visit.watch(20)
+  summer = section_of(visit.engine, trench)
   for core in summer.cut.cores.filter(core => core.crossing.to - core.crossing.from > 0.03) {
     wall = wall_at(tab, summer, core.crossing.middle(), height: 0.15)
     expect wall[2..5].count(stuff => stuff == if core.plot.water > 1000 { "damp" } else { "dry" })
       >= 2
   }
 
-  advance(tab, edit engine, 18)
-  autumn = section_of(engine, trench)
+  visit.watch(18)
+  autumn = section_of(visit.engine, trench)
   under_walls = plain_cores(autumn, core => core.stone is not none)
   expect under_walls.size >= 2
   for core in under_walls {
@@ -80,8 +74,8 @@ test "the cut shows damp and dry soil, frost going down under the walls, and a t
   in_dome = wall_at(tab, autumn, 0.93)
   expect 0.07 < frozen_share(in_dome) < 0.2 and in_dome[in_dome.size - 3] == "frozen"
 
-  advance(tab, edit engine, 46)
-  spring = section_of(engine, trench)
+  visit.watch(46)
+  spring = section_of(visit.engine, trench)
   for core in plain_cores(spring, core => core.stone is not none) {
     expect not wall_at(tab, spring, core.crossing.middle(), height: 0.6).has("frozen")
   }
@@ -100,13 +94,13 @@ fn ice_at(tab: BrowserTab, section: Section, along: F32) -> Int {
 
 test "the ice in a ring thickens in the cold and thins in the warmth, and the moss has none" {
   set_time_limit(20m)
-  var engine = Engine(), in_middle = List<Int>()
-  tab = open_field()
+  var visit = Visit(open_field()), in_middle = List<Int>()
+  tab = visit.tab
   tab.press("4")
   drag_between(tab, across_ring.a, across_ring.b)
   for ticks in [26, 14, 34, 22] {
-    advance(tab, edit engine, ticks)
-    section = section_of(engine, across_ring)
+    visit.watch(ticks)
+    section = section_of(visit.engine, across_ring)
     in_middle.push(ice_at(tab, section, 0.5))
     expect not section.column_at(0.01).is_damp and ice_at(tab, section, 0.01) == 0
   }
@@ -187,8 +181,8 @@ fn stones_drawn(tab: BrowserTab, section: Section) -> List<Bool> {
 
 test "the cut has the stones that lie there now, after a jumble, a new panel and a new GPU" {
   set_time_limit(20m)
-  var engine = Engine()
-  (tab, trench) = (open_paused(holding: :dig), Trench(vec2(30, 50.5), vec2(130, 50.5)))
+  var visit = Visit(open_paused(holding: :dig))
+  (tab, trench) = (visit.tab, Trench(vec2(30, 50.5), vec2(130, 50.5)))
   tab.press("u")
   look(tab)
 
@@ -199,14 +193,14 @@ test "the cut has the stones that lie there now, after a jumble, a new panel and
   tab.click("Fill in")
   wait(500ms)
   drag_between(tab, vec2(30, 50.5), vec2(130, 50.5))
-  for key in ["shift+left", "shift+down", "i", "j"] { tab.press(key) }
+  for key in ["shift+left", "shift+down", "i"] { tab.press(key) }
+  visit.jumble()
   wait(250ms)
   tab.lose_gpu()
   wait(10s)
   look(tab)
   expect tab.texts(css(".cut strong")) == ["6 m"]
 
-  engine.jumble(Setting {})
-  section = section_of(engine, trench)
+  section = section_of(visit.engine, trench)
   expect stones_drawn(tab, section) == section.cut.cores.map(core => core.stone is not none)
 }

@@ -5,7 +5,7 @@ import ../controls/keys
 import ../engine { first_field }
 import ./helpers/pixels { color_of, is_pool, look }
 import ./helpers/places { best_near, circle, count_within, middle, open_moss_near, stones_where }
-import ./helpers/steps { open_field, open_paused }
+import ./helpers/steps { look_aside, open_field, open_paused }
 import ./helpers/words { date_on }
 
 with test_tabs
@@ -55,20 +55,10 @@ test "someone with only a keyboard can use a tool" {
   expect is_pool(tab, middle)
 }
 
-// Presses the arrows that bring a place to the middle of the view, or near it, and returns how far
-// the view has moved. Each press is 4 cells.
+// Brings a place to the middle of the view, or near it, and returns how far the view has moved.
 fn look_toward(tab: BrowserTab, way: Vec2) -> Vec2 {
   steps = (way / 4).map(shading.round)
-  for (count, key) in [
-    (steps.x, "right"),
-    (-steps.x, "left"),
-    (steps.y, "down"),
-    (-steps.y, "up"),
-  ] {
-    for _ in 0..count.to_int_clamped() { tab.press("shift+{key}") }
-  }
-
-  steps * 4
+  look_aside(tab, steps.x.to_int_clamped(), steps.y.to_int_clamped())
 }
 
 test "the keys can do whatever the pointer does to the field and the view" {

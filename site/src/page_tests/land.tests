@@ -4,31 +4,29 @@ import ../rules/ground { Setting }
 import ../rules/slope { Slope }
 import ./helpers/pixels { color_of, look }
 import ./helpers/places { field_after, stones_where }
-import ./helpers/steps { open_field }
+import ./helpers/steps { open_paused }
+import ./helpers/visit { Visit }
 
 with test_tabs
 
 test "the dish and the rain slider change how the stones are sorted" {
   set_time_limit(20m)
-  tab = open_field()
-  tab.click("Pause")
+  var visit = Visit(open_paused())
+  tab = visit.tab
   tab.type("Rain", "90")
   tab.point_at(css(".dish"), 100.0, 52.0)
   tab.pointer_down()
   tab.pointer_up()
   expect tab.is_visible("20° slope")
-  tab.click("Hurry")
-  wait(6s)
-  tab.click("Pause")
+  visit.hurry(6, setting: Setting { slope: Slope { x: 100 }, rain: 90 })
   tab.click(css(".dish"))
   expect tab.is_visible("Flat")
   wait(2s)
   look(tab)
 
-  steep_and_wet = field_after(6 * 96, Setting { slope: Slope { x: 100 }, rain: 90 })
   for other_setting in [Setting { rain: 90 }, Setting { slope: Slope { x: 100 } }] {
     other = field_after(6 * 96, other_setting).stones
-    only_here = stones_where(steep_and_wet, stone => other.count_around(stone.cell) == 0)
+    only_here = stones_where(visit.engine.field, stone => other.count_around(stone.cell) == 0)
     expect color_of(tab, only_here).r > 140
   }
 }

@@ -2,7 +2,7 @@
 import shading { vec2 }
 import test_tabs { css, open_tab, wait }
 import ./helpers/boxes { expect_to_fit, expect_words_and_buttons_to_fit }
-import ./helpers/steps { Screen, drag_between, open_field }
+import ./helpers/steps { Screen, drag_between, hurry, open_field }
 import ./helpers/words { tally }
 
 with test_tabs
@@ -41,9 +41,7 @@ test "the longest words and both buttons fit a phone, and the buttons stay put a
   for key in ["p", "j", "4", "u", "5"] { tab.press(key) }
   for y in [40, 50] { drag_between(tab, vec2(15, F32(y)), vec2(145, F32(y))) }
   for (width, height) in [(320, 568), (568, 320), (430, 930), (844, 390), (1200, 800)] {
-    tab.click("Hurry")
-    wait(3s)
-    tab.click("Pause")
+    hurry(tab, 3)
     expect tally(tab).ends_with("cm The paint has run out.")
     expect_words_and_buttons_to_fit(tab, width, height)
     left = tab.bounding_box("Put back").x

@@ -1,12 +1,13 @@
 // The lichen as a visitor sees it, read from the page's pixels.
 import test_tabs { BrowserTab, TestColor, css, wait }
 import ../rules/field { Field }
-import ../rules/ground { Setting }
 import ../rules/stones { Stone, full_lichen }
 import ../scene/rocks { color_for, open_tops }
 import ./helpers/pixels { colors_at, look, name_of, vividness }
 import ./helpers/places { field_after, is_in_view, zoomed }
 import ./helpers/steps { open_field, zoom_in }
+import ./helpers/visit { Visit }
+import ./helpers/words { date_on }
 
 with test_tabs
 
@@ -28,14 +29,13 @@ fn stones_seen(
 
 test "every stone with full lichen is orange, and they aren't all one shade" {
   set_time_limit(10m)
-  (field, tab) = (field_after(9 * 96), open_field())
-  tab.click("Hurry")
-  wait(9s)
-  tab.click("Pause")
+  var visit = Visit(open_field())
+  visit.hurry(9)
+  (field, tab) = (visit.engine.field, visit.tab)
   zoom = zoom_in(tab, 3)
   wait(2s)
   look(tab)
-  expect tab.texts(css(".hub > *")) == ["Summer", "Year 24"]
+  expect date_on(tab) == ["Summer", "Year 24"]
   colors = stones_seen(tab, field, zoom, vividness, (_, stone) => stone.lichen == full_lichen)
     .map(((_, color)) => color)
   expect colors.size >= 10
@@ -63,16 +63,14 @@ fn warmth(color: TestColor) -> Int { color.r - color.b }
 
 test "old stones can be told from bare ones all through the autumn, winter and spring" {
   set_time_limit(10m)
-  var field = field_after(0)
-  (first, tab) = (copy field.stones.all, open_field())
+  var visit = Visit(open_field())
+  (first, tab) = (visit.engine.stones(), visit.tab)
   zoom = zoom_in(tab, 3)
   for (season, seconds) in [("Autumn", 8), ("Winter", 6), ("Spring", 5)] {
-    wait(1s * seconds - 250ms)
-    look(tab)
-    for _ in 0..seconds * 4 { field.step(Setting {}) }
+    visit.watch(seconds * 4)
     expect tab.texts(css(".hub strong")) == [season]
 
-    seen = stones_seen(tab, field, zoom, warmth, (id, stone) => {
+    seen = stones_seen(tab, visit.engine.field, zoom, warmth, (id, stone) => {
       stone.cell == first[id].cell and (stone.lichen > 470 or 0 < stone.lichen < 47)
     })
 

@@ -3,11 +3,11 @@ import shading { vec2 }
 import test_tabs { TestColor, wait }
 import ../engine { first_field }
 import ../rules/field { Field }
-import ../rules/ground { Setting }
 import ../rules/lattice { center_of, way }
 import ./helpers/pixels { colors_at, look }
 import ./helpers/places { middle, pixel_of, stones_along }
 import ./helpers/steps { drag_between, field_canvas, open_field, open_paused }
+import ./helpers/visit { Visit }
 import ./helpers/words { tally }
 
 with test_tabs
@@ -50,33 +50,29 @@ fn cells_of(field: Field, ids: [Int]) -> List<Int> { ids.map(id => Int(field.sto
 
 test "the words follow a painted line through ten years, a sweep and a jumble" {
   set_time_limit(20m)
-  var field = first_field()
-  (tab, from, to) = (open_paused(holding: :paint), vec2(50, 40), vec2(90, 70))
-  tab.press("j")
-  field.jumble(Setting {})
+  var visit = Visit(open_paused(holding: :paint))
+  (tab, from, to) = (visit.tab, vec2(50, 40), vec2(90, 70))
+  visit.jumble()
   drag_between(tab, from, to)
-  ids = stones_along(field, [from, to])
-  var starts = cells_of(field, ids)
+  ids = stones_along(visit.engine.field, [from, to])
+  var starts = cells_of(visit.engine.field, ids)
   expect tally(tab) == "{ids.size} painted, 0 shifted"
 
-  tab.click("Hurry")
-  wait(10s)
-  tab.click("Pause")
-  for _ in 0..10 * 96 { field.step(Setting {}) }
-  aged = cells_of(field, ids)
+  visit.hurry(10)
+  aged = cells_of(visit.engine.field, ids)
   after_frost = tally(tab)
-  expect after_frost == words_for(field, ids, starts)
+  expect after_frost == words_for(visit.engine.field, ids, starts)
   expect List.filled_by(ids.size, k => k).count(k => aged[k] != starts[k]) > ids.size * 3 / 4
 
   tab.press("2")
   spot = center_of(aged[0]) + vec2(0.2, 0.3)
   drag_between(tab, spot, spot)
-  for _ in 0..6 { field.use(:sweep, spot) }
-  for k, cell in cells_of(field, ids) {
+  for _ in 0..6 { visit.engine.use(:sweep, spot) }
+  for k, cell in cells_of(visit.engine.field, ids) {
     if cell != aged[k] { starts[k] = cell }
   }
 
-  expect tally(tab) == words_for(field, ids, starts) and tally(tab) != after_frost
+  expect tally(tab) == words_for(visit.engine.field, ids, starts) and tally(tab) != after_frost
   tab.click("Jumble")
   expect tally(tab) == "{ids.size} painted, 0 shifted"
 }

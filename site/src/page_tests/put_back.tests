@@ -1,7 +1,6 @@
 // Putting the painted stones back, as a visitor does it.
-import shading { Vec2, direction, vec2 }
+import shading { Vec2, direction }
 import test_tabs { BrowserTab, TestColor, css, wait }
-import ../engine { Engine }
 import ../rules/ground { Setting }
 import ../rules/lattice { center_of, way }
 import ../rules/paint { Trail }
@@ -12,69 +11,44 @@ import ../scene/section { Section }
 import ../scene/section_look { Layout }
 import ./helpers/boxes { expect_words_and_buttons_to_fit }
 import ./helpers/pixels { colors_at, cut_color, cut_size, dabs_in_cut, is_ink, is_paint, look }
-import ./helpers/places { middle }
-import ./helpers/steps { open_paused, zoom_in }
+import ./helpers/steps { open_paused }
+import ./helpers/visit { Visit }
 import ./helpers/words { date_on, lit_pace, tally }
 
 with test_tabs
 
-// A paused page, and an engine that's taken through the same steps to say what it should show.
-// `center` is the place in the middle of the view.
-type Visit { tab: BrowserTab, engine: Engine, center: Vec2, zoom: F32 = 1 }
-
 // Looks this many times to the right and down, and paints there.
-fn Visit.new(right: Int, down: Int, is_jumbled: Bool = false) -> Visit {
-  var engine = Engine()
-  (tab, center) = (open_paused(holding: :paint), lattice.size / 2 + vec2(F32(right), F32(down)) * 4)
-  if is_jumbled {
-    tab.press("j")
-    engine.jumble(Setting {})
-  }
-
-  for _ in 0..right.abs() {
-    tab.press(if right < 0 { "shift+left" } else { "shift+right" })
-  }
-
-  for _ in 0..down.abs() {
-    tab.press(if down < 0 { "shift+up" } else { "shift+down" })
-  }
-
-  tab.press("u")
-  expect engine.brush(center, center)
-  Visit { tab, engine, center }
+fn painted_at(right: Int, down: Int, is_jumbled: Bool = false) -> Visit {
+  var visit = Visit(open_paused(holding: :paint))
+  if is_jumbled { visit.jumble() }
+  visit.look_aside(right, down)
+  visit.tab.press("u")
+  expect visit.engine.brush(visit.center, visit.center)
+  visit
 }
 
-fn Visit.hurry(edit self, years: Int) {
-  @tab.click("Hurry")
-  wait(1s * years)
-  @tab.click("Pause")
-  for _ in 0..years * 96 { @engine.step(Setting {}) }
-}
-
-fn Visit.look_closely(edit self) {
-  if @zoom == 1 { @zoom = zoom_in(@tab, 6) }
+fn look_closely(edit visit: Visit) {
+  if visit.zoom == 1 { visit.zoom_in(6) }
   wait(2s)
-  look(@tab)
+  look(visit.tab)
 }
 
-fn Visit.in_view(self, place: Vec2) -> Vec2 { middle + way(@center, place) * @zoom }
-
-fn Visit.has_dab_at(self, place: Vec2) -> Bool {
-  around = List.filled_by(12, k => @in_view(place + direction(F32(k) * 0.524) * 0.2))
-  colors_at(@tab, around).any(is_paint)
+fn has_dab_at(visit: Visit, place: Vec2) -> Bool {
+  around = List.filled_by(12, k => visit.in_view(place + direction(F32(k) * 0.524) * 0.2))
+  colors_at(visit.tab, around).any(is_paint)
 }
 
 // How many of the trails have a dab where they start.
-fn Visit.count_dabs(self, trails: [Trail]) -> Int {
-  trails.count(trail => @has_dab_at(resting_place(trail.stone, trail.start)))
+fn count_dabs(visit: Visit, trails: [Trail]) -> Int {
+  trails.count(trail => has_dab_at(visit, resting_place(trail.stone, trail.start)))
 }
 
 // How many of the trails have an arrow halfway along. A dab is paler than that.
-fn Visit.count_arrows(self, trails: [Trail]) -> Int {
+fn count_arrows(visit: Visit, trails: [Trail]) -> Int {
   trails.count(trail => {
     start = resting_place(trail.stone, trail.start)
-    along = List.filled_by(5, k => @in_view(start + trail.way() * (0.3 + F32(k) * 0.05)))
-    colors_at(@tab, along).count(color => is_ink(color) and color.g < 205) >= 3
+    along = List.filled_by(5, k => visit.in_view(start + trail.way() * (0.3 + F32(k) * 0.05)))
+    colors_at(visit.tab, along).count(color => is_ink(color) and color.g < 205) >= 3
   })
 }
 
@@ -90,7 +64,7 @@ fn went_back(trails: [Trail], before: [Stone], after: [Stone]) -> Bool {
 
 test "B returns three stones to where they were painted, and the wheel stays paused" {
   set_time_limit(20m)
-  var visit = Visit(0, -1)
+  var visit = painted_at(0, -1)
   tab = visit.tab
   expect tally(tab) == "3 painted, 0 shifted" and tab.is_disabled("Put back")
   fresh = tab.screen()
@@ -101,13 +75,13 @@ test "B returns three stones to where they were painted, and the wheel stays pau
   visit.hurry(10)
   expect tally(tab) == "3 painted, 3 shifted, farthest 30 cm" and not tab.is_disabled("Put back")
   (trails, before) = (visit.engine.trails(), visit.engine.stones())
-  visit.look_closely()
-  expect visit.count_dabs(trails) == 0 and visit.count_arrows(trails) == 3
+  look_closely(edit visit)
+  expect count_dabs(visit, trails) == 0 and count_arrows(visit, trails) == 3
 
   tab.press("b")
   expect tally(tab) == "3 painted, 0 shifted" and tab.is_disabled("Put back")
-  visit.look_closely()
-  expect visit.count_dabs(trails) == 3 and visit.count_arrows(trails) == 0
+  look_closely(edit visit)
+  expect count_dabs(visit, trails) == 3 and count_arrows(visit, trails) == 0
   expect date_on(tab) == ["Summer", "Year 25"] and lit_pace(tab) == "Pause"
   visit.engine.put_back()
   expect went_back(trails, before, visit.engine.stones())
@@ -124,12 +98,12 @@ fn wall_colors(tab: BrowserTab, section: Section) -> List<TestColor> {
 
 test "an open cut loses the stones that go back and keeps its ground, and the stones go again" {
   set_time_limit(20m)
-  var visit = Visit(1, 1, is_jumbled: true)
+  var visit = painted_at(1, 1, is_jumbled: true)
   (tab, center) = (visit.tab, visit.center)
   visit.hurry(10)
   expect tally(tab) == "12 painted, 12 shifted, farthest 80 cm"
   for key in ["4", "u"] { tab.press(key) }
-  visit.look_closely()
+  look_closely(edit visit)
   (trails, before) = (visit.engine.trails(), visit.engine.cut(Trench(center, center)))
   painted = trails.map(trail => Int(trail.stone))
   expect dabs_in_cut(tab, visit.engine, painted, center: center)
@@ -139,7 +113,7 @@ test "an open cut loses the stones that go back and keeps its ground, and the st
 
   tab.click("Put back")
   expect tally(tab) == "12 painted, 0 shifted" and tab.attribute("Dig", "aria-pressed") == "true"
-  visit.look_closely()
+  look_closely(edit visit)
   expect dabs_in_cut(tab, visit.engine, painted, center: center).all(((has_dab, _)) => not has_dab)
   visit.engine.put_back()
   after = visit.engine.cut(Trench(center, center))
@@ -157,20 +131,20 @@ test "an open cut loses the stones that go back and keeps its ground, and the st
   again = visit.engine.trails()
   expect tally(tab) == paint.describe(again) and again.count(trail => trail.has_shifted()) > 6
   expect again.map(trail => trail.start) == trails.map(trail => trail.start)
-  visit.look_closely()
-  expect visit.count_arrows(again.filter(trail => trail.has_shifted())) > 6
+  look_closely(edit visit)
+  expect count_arrows(visit, again.filter(trail => trail.has_shifted())) > 6
 }
 
 test "the one stone that has shifted goes back, and the other 17 keep their places and lichen" {
   set_time_limit(20m)
-  var visit = Visit(0, 4)
+  var visit = painted_at(0, 4)
   visit.hurry(5)
   expect tally(visit.tab) == "18 painted, 1 shifted, farthest 30 cm"
   (trails, before) = (visit.engine.trails(), visit.engine.stones())
   visit.tab.press("b")
   expect tally(visit.tab) == "18 painted, 0 shifted"
-  visit.look_closely()
-  expect visit.count_dabs(trails) == 18
+  look_closely(edit visit)
+  expect count_dabs(visit, trails) == 18
 
   visit.engine.put_back()
   after = visit.engine.stones()
@@ -180,14 +154,14 @@ test "the one stone that has shifted goes back, and the other 17 keep their plac
 
 test "a stone that has crept over the field's bottom side glides back the short way" {
   set_time_limit(20m)
-  var visit = Visit(-2, 12, is_jumbled: true)
+  var visit = painted_at(-2, 12, is_jumbled: true)
   visit.hurry(10)
   expect tally(visit.tab) == "9 painted, 9 shifted, farthest 60 cm"
   (trails, before) = (visit.engine.trails(), visit.engine.stones())
   visit.tab.press("b")
   expect tally(visit.tab) == "9 painted, 0 shifted"
-  visit.look_closely()
-  expect visit.count_dabs(trails) == 9
+  look_closely(edit visit)
+  expect count_dabs(visit, trails) == 9
 
   visit.engine.put_back()
   expect went_back(trails, before, visit.engine.stones())
@@ -201,7 +175,7 @@ test "a stone that has crept over the field's bottom side glides back the short 
 
 test "B doesn't undo a sweep, and does nothing once the paint is washed off" {
   set_time_limit(20m)
-  var visit = Visit(0, 0)
+  var visit = painted_at(0, 0)
   tab = visit.tab
   expect tally(tab) == "17 painted, 0 shifted"
   for key in ["2", "u"] { tab.press(key) }
@@ -209,8 +183,8 @@ test "B doesn't undo a sweep, and does nothing once the paint is washed off" {
   painted = visit.engine.trails()
   for _ in 0..6 { visit.engine.use(:sweep, visit.center) }
   tab.press("b")
-  visit.look_closely()
-  expect visit.count_dabs(painted) == 0 and visit.count_dabs(visit.engine.trails()) == 17
+  look_closely(edit visit)
+  expect count_dabs(visit, painted) == 0 and count_dabs(visit, visit.engine.trails()) == 17
 
   tab.press("w")
   expect tally(tab) == "" and not tab.is_visible("Put back") and not tab.is_visible("Wash off")
@@ -222,7 +196,7 @@ test "B doesn't undo a sweep, and does nothing once the paint is washed off" {
 
 test "B works once while the years hurry by, even if it's held, and they go on hurrying" {
   set_time_limit(20m)
-  var visit = Visit(1, 1, is_jumbled: true)
+  var visit = painted_at(1, 1, is_jumbled: true)
   tab = visit.tab
   tab.click("Hurry")
   wait(3500ms)
@@ -247,7 +221,7 @@ test "B works once while the years hurry by, even if it's held, and they go on h
 
 test "B changes no control, on a slope and in heavy rain" {
   set_time_limit(20m)
-  var visit = Visit(0, -1)
+  var visit = painted_at(0, -1)
   tab = visit.tab
   visit.hurry(10)
   for key in ["left", "left", "3"] { tab.press(key) }
@@ -261,7 +235,7 @@ test "B changes no control, on a slope and in heavy rain" {
 
 test "B does nothing straight after W, even in the same frame" {
   set_time_limit(20m)
-  var visit = Visit(0, -1)
+  var visit = painted_at(0, -1)
   visit.hurry(10)
   for key in ["w", "b", "u"] { visit.tab.press(key) }
   visit.engine.wash_off()
@@ -271,7 +245,7 @@ test "B does nothing straight after W, even in the same frame" {
 
 test "the dialog lists B, which does nothing while it's open, and then both buttons fit a phone" {
   set_time_limit(20m)
-  var visit = Visit(0, -1)
+  var visit = painted_at(0, -1)
   tab = visit.tab
   visit.hurry(10)
   tab.click("How it works")

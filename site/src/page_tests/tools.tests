@@ -7,6 +7,7 @@ import ../rules/lattice
 import ./helpers/pixels { color_of, colors_at, is_blue, look }
 import ./helpers/places { best_near, circle, count_within, soil_where, stones_where }
 import ./helpers/steps { open_field, open_paused, point_at_place }
+import ./helpers/visit { Visit }
 
 with test_tabs
 
@@ -46,26 +47,23 @@ test "each tool works under the pointer, where a ring shows its reach" {
 
 test "jumbling strews bare stones about, and then rings and lichen come back" {
   set_time_limit(20m)
-  var field = first_field()
-  tab = open_field()
-  tab.click("Pause")
+  var visit = Visit(open_paused())
+  (tab, before) = (visit.tab, visit.engine.stones())
+  was_open = Set.of(soil_where(visit.engine.field, plot => plot.water < 600).map(lattice.cell_at))
   tab.click("Jumble")
+  visit.engine.jumble(Setting {})
   wait(3s)
   look(tab)
-  was_open = Set.of(soil_where(field, plot => plot.water < 600).map(lattice.cell_at))
-  before = copy field.stones.all
-  field.jumble(Setting {})
-  expect color_of(tab, stones_where(field, stone => was_open.has(stone.cell))).b > 140
+  jumbled = visit.engine.field
+  expect color_of(tab, stones_where(jumbled, stone => was_open.has(stone.cell))).b > 140
   were_oldest = List.filled_by(before.size, id => id).filter(id => before[id].lichen > 480)
-  rubbed = color_of(tab, were_oldest.map(id => lattice.center_of(field.stones.all[id].cell)))
+  rubbed = color_of(tab, were_oldest.map(id => lattice.center_of(jumbled.stones.all[id].cell)))
   expect rubbed.r < rubbed.b + 20
 
-  tab.click("Hurry")
-  wait(9s)
-  tab.click("Pause")
+  visit.hurry(9)
   wait(3s)
   look(tab)
-  for _ in 0..9 * 96 { field.step(Setting {}) }
+  field = visit.engine.field
 
   // Lichen grows in spots, so a few stones would give a noisy mean.
   stillest = color_of(tab, stones_where(field, stone => stone.lichen > 400), most: 300)

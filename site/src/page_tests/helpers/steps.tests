@@ -1,6 +1,6 @@
 // What a visitor does: opening the page, and working it by the pointer and the keys.
-import shading { Vec2 }
-import test_tabs { BrowserTab, css, open_blank_tab }
+import shading { Vec2, vec2 }
+import test_tabs { BrowserTab, css, open_blank_tab, wait }
 import ../../rules/gear { Gear }
 import ./places { pixel_of }
 
@@ -57,4 +57,21 @@ pub fn zoom_in(tab: BrowserTab, presses: Int) -> F32 {
 
 pub fn point_at_place(tab: BrowserTab, place: Vec2) {
   tab.point_at(css("canvas"), F64(pixel_of(place).x), F64(pixel_of(place).y))
+}
+
+// Presses the arrows that move the view this many steps to the right and down, and returns how far
+// it has moved. Each step is 4 cells.
+pub fn look_aside(tab: BrowserTab, right: Int, down: Int) -> ignorable Vec2 {
+  for (presses, key) in [(right, "right"), (-right, "left"), (down, "down"), (-down, "up")] {
+    for _ in 0..presses { tab.press("shift+{key}") }
+  }
+
+  vec2(F32(right), F32(down)) * 4
+}
+
+// It leaves the wheel paused.
+pub fn hurry(tab: BrowserTab, years: Int) {
+  tab.click("Hurry")
+  wait(1s * years)
+  tab.click("Pause")
 }
