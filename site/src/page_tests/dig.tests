@@ -5,7 +5,8 @@ import ../rules/lattice { cell_at }
 import ../scene/camera { Camera }
 import ./helpers/pixels { colors_at, look }
 import ./helpers/places { field_after, middle, pixel_of, zoomed }
-import ./helpers/steps { drag_between, field_canvas, open_paused, zoom_in }
+import ./helpers/steps { drag_between, field_canvas, open_paused, page, zoom_in }
+import ./helpers/words { trench_length }
 
 with test_tabs
 
@@ -177,5 +178,19 @@ test "Escape fills the trench in while a tooltip shows, or while the slider has 
     expect tab.count(role(:tooltip)) == 1 and tab.is_visible("Fill in")
     tab.press("escape")
     expect not tab.is_visible("Fill in")
+  }
+}
+
+test "the second click of a double click on Fill in reaches the field" {
+  set_time_limit(5m)
+  tab = open_paused(screen: :large, holding: :dig)
+  tab.press("u")
+  expect trench_length(tab) == "3 m"
+  button = tab.bounding_box("Fill in")
+  for length in ["", "3 m"] {
+    tab.point_at(page(), button.x + button.width / 2, button.y + button.height / 2)
+    tab.pointer_down()
+    tab.pointer_up()
+    expect trench_length(tab) == length
   }
 }

@@ -5,7 +5,8 @@ import test_tabs { BrowserTab, css, wait }
 import ../engine { first_field }
 import ./helpers/pixels { color_of, is_pool, look }
 import ./helpers/places { count_within, middle, open_moss_near, pixel_of, stones_where }
-import ./helpers/steps { open_field, open_paused, point_at_place }
+import ./helpers/steps { drag_along, open_field, open_paused, page, point_at_place }
+import ./helpers/words { tally, trench_length }
 
 with test_tabs
 
@@ -72,4 +73,52 @@ test "any touch of one finger works the tool, however long or far it goes" {
 
   look(tab)
   expect places.map(place => is_pool(tab, place)) == [true, true, true, true]
+}
+
+// Drags 4 m along a row, and presses a key a moment after the halfway point.
+fn drag_and_switch(tab: BrowserTab, key: Str) {
+  tab.point_at(page(), 150.0, 345.0)
+  tab.pointer_down()
+  tab.point_at(page(), 286.0, 345.0)
+  wait(250ms)
+  tab.press(key)
+  tab.point_at(page(), 421.0, 345.0)
+  tab.pointer_up()
+}
+
+fn paint_afresh(tab: BrowserTab, from_x: F64, to_x: F64) -> Text {
+  for key in ["w", "5"] { tab.press(key) }
+  drag_along(tab, from_x, to_x, 345.0)
+  tally(tab)
+}
+
+test "a drag that goes from Dig to Paint paints its second half, and lays no trench" {
+  set_time_limit(5m)
+  tab = open_paused(screen: :large, holding: :dig)
+  drag_and_switch(tab, "5")
+  expect (tally(tab), trench_length(tab)) == ("39 painted, 0 shifted", "")
+  expect paint_afresh(tab, 286.0, 421.0) == "39 painted, 0 shifted"
+}
+
+test "a drag that goes from Paint to Dig paints its first half, and lays a trench along all of it" {
+  set_time_limit(5m)
+  tab = open_paused(screen: :large, holding: :paint)
+  drag_and_switch(tab, "4")
+  expect (tally(tab), trench_length(tab)) == ("45 painted, 0 shifted", "4 m")
+  expect paint_afresh(tab, 150.0, 286.0) == "45 painted, 0 shifted"
+}
+
+test "the finger that's left from a pinch paints nothing, and takes the ground along" {
+  set_time_limit(5m)
+  tab = open_paused(screen: :phone, holding: :paint)
+  tab.finger_down(page(), 70.0, 400.0)
+  tab.finger_down(page(), 70.0, 300.0, finger: 2)
+  tab.finger_up(finger: 2)
+  tab.finger_move(page(), 195.0, 375.0)
+  tab.finger_up()
+  expect tally(tab) == ""
+
+  // It would be 17 in the opening view.
+  tab.press("u")
+  expect tally(tab) == "16 painted, 0 shifted"
 }

@@ -55,3 +55,14 @@ test "the words by the slider say how much rain there is, and fit it on a phone 
     expect not tab.overflows_horizontally(css("label.bar small"))
   }
 }
+
+test "the rain is light from 1 to 33, moderate to 66, and heavy from 67" {
+  tab = open_tab("/")
+  for (rain, words) in [
+    ("1", "Light rain"), ("33", "Light rain"), ("34", "Moderate rain"), ("66", "Moderate rain"),
+    ("67", "Heavy rain"),
+  ] {
+    tab.type("Rain", rain)
+    expect tab.texts(css("label.bar")) == [words]
+  }
+}

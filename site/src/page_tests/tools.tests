@@ -6,8 +6,9 @@ import ../rules/ground { Setting }
 import ../rules/lattice
 import ./helpers/pixels { color_of, colors_at, is_blue, look }
 import ./helpers/places { best_near, circle, count_within, soil_where, stones_where }
-import ./helpers/steps { open_field, open_paused, point_at_place }
+import ./helpers/steps { drag_along, open_field, open_paused, page, point_at_place }
 import ./helpers/visit { Visit }
+import ./helpers/words { tally }
 
 with test_tabs
 
@@ -87,4 +88,19 @@ test "on a tilted field, water lands under the finger that pours it" {
 
   // Stones stand out of the water at the other places.
   expect colors_at(tab, under_finger).count(is_blue) >= 3
+}
+
+test "a second of Scatter throws as many stones at any frame rate, and more than a click does" {
+  set_time_limit(10m)
+  (frame_rate, time, count) = each((4, 1s, 65), (20, 1s, 65), (4, 0s, 37))
+  tab = open_paused(screen: :large)
+  tab.set_frame_rate(frame_rate)
+  wait(250ms)
+  tab.point_at(page(), 270.0, 200.0)
+  tab.pointer_down()
+  wait(time)
+  tab.pointer_up()
+  tab.press("5")
+  drag_along(tab, 230.0, 310.0, 200.0)
+  expect tally(tab) == "{count} painted, 0 shifted"
 }

@@ -1,12 +1,9 @@
 // What fingers do on a phone of 390 by 750. Places are in pixels from its top left.
 import test_tabs { BrowserTab, css, wait }
-import ./helpers/steps { open_paused }
-import ./helpers/words { tally }
+import ./helpers/steps { open_paused, page }
+import ./helpers/words { tally, trench_length }
 
 with test_tabs
-
-// Everything is inside it, so a finger lands on whatever is at its place.
-fn page() -> Text { css("body") }
 
 fn touch(tab: BrowserTab, x: F64, y: F64, time: Duration) {
   tab.finger_down(page(), x, y)
@@ -14,21 +11,15 @@ fn touch(tab: BrowserTab, x: F64, y: F64, time: Duration) {
   tab.finger_up()
 }
 
-// The length on the cut's panel in the next frame, or nothing if there's no trench.
-fn trench(tab: BrowserTab) -> Text {
-  wait(250ms)
-  tab.texts(css(".cut strong")).join("")
-}
-
 test "a tap where Fill in is about to appear digs, and a second tap fills the trench in" {
   set_time_limit(5m)
   tab = open_paused(screen: :phone)
   tab.tap("Dig")
   touch(tab, 350.0, 120.0, 0ms)
-  expect trench(tab) == "3 m"
+  expect trench_length(tab) == "3 m"
   wait(1s)
   touch(tab, 350.0, 120.0, 0ms)
-  expect trench(tab) == ""
+  expect trench_length(tab) == ""
 }
 
 test "a finger that rests where Wash off is about to appear leaves its paint" {
@@ -85,7 +76,7 @@ fn dig_across(tab: BrowserTab) -> Text {
   tab.finger_down(page(), 40.0, 400.0)
   tab.finger_move(page(), 350.0, 400.0)
   tab.finger_up()
-  trench(tab)
+  trench_length(tab)
 }
 
 // Two fingers land together, and the second slides until they're twice as far apart.
@@ -171,7 +162,7 @@ test "alone, a finger on a panel works no tool and doesn't move the view, even a
 
     // U finds no new stones, so the middle of the view is where it was.
     tab.press("u")
-    expect (tally(tab), trench(tab)) == ("17 painted, 0 shifted", "3.7 m")
+    expect (tally(tab), trench_length(tab)) == ("17 painted, 0 shifted", "3.7 m")
   }
 
   expect paints_wall(tab)

@@ -136,3 +136,26 @@ test "the dark middle ends about 32 pixels from the center" {
   expect years_in_half_turn(tab, 31.0) == 0
   expect (years_in_half_turn(tab, 34.0) - 0.5).abs() < 0.001
 }
+
+test "a jumble spins a wheel that's playing, and leaves a paused one standing" {
+  set_time_limit(10m)
+  (keys, time, year, pace) = each(
+    ("j", 30s, "Year 15", "Pause"),
+    ("p j", 24s, "Year 26", "Play"),
+    ("p", 24s, "Year 16", "Play"),
+  )
+  tab = open_paused(screen: :large)
+  for key in keys.words() { tab.press(key) }
+  wait(time)
+  expect date_on(tab)[1] == year and lit_pace(tab) == pace
+  if pace == "Pause" { expect date_on(tab)[0] == "Summer" }
+}
+
+test "a slow frame counts as a quarter of a second, so at one a second half a year takes 48" {
+  set_time_limit(5m)
+  tab = open_paused(screen: :large)
+  tab.set_frame_rate(1)
+  tab.press("p")
+  wait(48s)
+  expect date_on(tab) == ["Winter", "Year 16"]
+}

@@ -39,6 +39,9 @@ table key_for(gear: Gear) -> Str {
   :paint          => "5"
 }
 
+// Everything is inside it, so a pointer lands on whatever is at its place.
+pub fn page() -> Text { css("body") }
+
 pub fn field_canvas() -> Text { css("main > canvas") }
 
 // It takes no time, so it all comes in one frame.
@@ -53,6 +56,14 @@ pub fn drag_between(tab: BrowserTab, from: Vec2, to: Vec2) {
 pub fn zoom_in(tab: BrowserTab, presses: Int) -> F32 {
   for _ in 0..presses { tab.press("i") }
   F32(1.25).powi(presses)
+}
+
+// Drags along a row of the window's pixels.
+pub fn drag_along(tab: BrowserTab, from_x: F64, to_x: F64, y: F64) {
+  tab.point_at(page(), from_x, y)
+  tab.pointer_down()
+  tab.point_at(page(), to_x, y)
+  tab.pointer_up()
 }
 
 pub fn point_at_place(tab: BrowserTab, place: Vec2) {

@@ -12,3 +12,9 @@ pub fn tally(tab: BrowserTab) -> Text {
   wait(250ms)
   tab.texts(css(".tally p")).join(" ").trim()
 }
+
+// The length on the cut's panel in the next frame, or nothing if there's no trench.
+pub fn trench_length(tab: BrowserTab) -> Text {
+  wait(250ms)
+  tab.texts(css(".cut strong")).join("")
+}
