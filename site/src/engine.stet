@@ -11,7 +11,7 @@ import ./rules/paint {
 }
 import ./rules/plot { Level, full }
 import ./rules/putting_back { returns_the_painted }
-import ./rules/seasons { ticks_in_year }
+import ./rules/seasons { end_of_winter, ticks_in_year }
 import ./rules/stones { Stone }
 import ./rules/tools { Tool }
 import ./rules/trench { Trench }
@@ -41,7 +41,7 @@ export fn Engine.step(edit self, setting: Setting) {
   claim @paint == old @paint
 
   @field.step(setting)
-  if @field.tick == 48 { @winter_frosts = @field.plots.map(plot => plot.frost) }
+  if @field.tick == end_of_winter { @winter_frosts = @field.plots.map(plot => plot.frost) }
 }
 
 export fn Engine.use(edit self, tool: Tool, hand: Vec2) {
@@ -106,7 +106,7 @@ export fn Engine.put_back(edit self) {
     @field.stones.all == were and @paint.dabs == dabs
   }
 
-  @field.move_stones(putting_back.goals(@field.stones, @paint))
+  @field.place_stones_on_goals(putting_back.goals(@field.stones, @paint))
   @paint.restart_all(@field.stones.all)
 }
 

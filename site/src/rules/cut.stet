@@ -3,7 +3,7 @@ import ./field { Field }
 import ./lattice { Cell, cell_count }
 import ./paint { Paint }
 import ./plot { Level, Plot, damp, full }
-import ./seasons { Temperature }
+import ./seasons { Temperature, end_of_winter }
 import ./stones { Lichen, StoneId, Stones }
 import ./trench { Crossing, Trench }
 
@@ -25,7 +25,7 @@ pub fn Cut.new(trench: Trench, field: Field, winter_frosts: [Level], paint: Pain
   cores = trench.crossings().map(crossing => Core {
     crossing,
     plot: field.plots[crossing.cell],
-    winter_frost: if field.tick >= 48 { winter_frosts[crossing.cell] } else { 0 },
+    winter_frost: if field.tick >= end_of_winter { winter_frosts[crossing.cell] } else { 0 },
     stone: stone_in(crossing.cell, field.stones, paint),
   })
 

@@ -36,7 +36,7 @@ pub fn Field.step(edit self, setting: Setting) {
 
   // With an `if` round this call, a tick was nearly a third slower as Wasm.
   @stones.grow_lichen(growth: Int(air > 0))
-  @stones.move_all(sorting.goals(@stones, @plots, next, setting, edit @rng))
+  @stones.move_each_unless_blocked(sorting.goals(@stones, @plots, next, setting, edit @rng))
   @plots = next
   if @tick == 0 { @snowbank = @rng.below(cell_count) }
   if is_snowbank_melting(@tick) { soak(edit @plots, lattice.center_of(@snowbank)) }
@@ -58,8 +58,8 @@ pub fn Field.use(edit self, tool: Tool, hand: Vec2) {
   claim laws.is_lawful_use(old self, self, tool)
 
   match tool {
-    :scatter => @stones.move_all(tools.scattered(@stones, hand, edit @rng))
-    :sweep => @stones.move_all(tools.swept(@stones, hand))
+    :scatter => @stones.move_each_unless_blocked(tools.scattered(@stones, hand, edit @rng))
+    :sweep => @stones.move_each_unless_blocked(tools.swept(@stones, hand))
     :water => soak(edit @plots, hand)
   }
 }
@@ -72,13 +72,13 @@ pub fn Field.jumble(edit self, setting: Setting) {
   @plots = @plots.map(plot => Plot { frost: plot.frost, water: setting.usual_water() })
 }
 
-pub fn Field.move_stones(edit self, goals: [Cell]) {
+pub fn Field.place_stones_on_goals(edit self, goals: [Cell]) {
   proved require gives_each_stone_a_cell(goals)
   claim identical(self, Field { ..old self, stones: @stones })
   claim laws.only_stones_move(old self, self)
   claim every id, stone in @stones.all { stone.cell == goals[id] }
 
-  @stones.move_at_once(goals)
+  @stones.place_all_on_goals(goals)
 }
 
 fn soak(edit plots: [Plot], place: Vec2) {

@@ -4,7 +4,7 @@ import ./paint { paint_of }
 // The stones start side by side, each in the cell of its own number, so stone 500 is walled in.
 fn stones_with(moves: [(StoneId, Cell)]) -> Stones {
   var stones = Stones()
-  for (id, to) in moves { stones.move(id, to) }
+  for (id, to) in moves { stones.move_unless_blocked(id, to) }
   stones
 }
 

@@ -5,6 +5,9 @@ pub const ticks_in_year = 96
 // A tick is one step of the rules, and stands for about four days.
 pub type Tick = Int where 0 <= it < ticks_in_year
 
+// The first tick in which the air is no longer freezing.
+pub const end_of_winter = ticks_in_year / 2
+
 // The air's temperature, in tenths of a degree Celsius.
 pub type Temperature = Int where -144 <= it <= 144
 

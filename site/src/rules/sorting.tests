@@ -6,7 +6,7 @@ fn ground_of(plot: Plot) -> List<Plot> { List.filled(cell_count, plot) }
 
 // Each cell that stone 0 is sent to from `lone`, in many tries.
 fn goals_of_lone(take stones: Stones, before: [Plot], after: [Plot]) -> List<Int> {
-  stones.move(0, lone)
+  stones.move_unless_blocked(0, lone)
   var rng = random.new(1), found = Set<Int>()
   for _ in 0..300 {
     found.add(goals(stones, before, after, Setting {}, edit rng)[0] - lone)
@@ -26,7 +26,7 @@ test "swelling ground pushes a stone off the dome, and ground at rest doesn't" {
 test "where the dome falls away equally, swelling pushes a stone toward other stones" {
   var stones = Stones()
   for k, direction in [Direction.west, :north_west, :south_west] {
-    stones.move(k + 1, neighbor(lone - 1, direction))
+    stones.move_unless_blocked(k + 1, neighbor(lone - 1, direction))
   }
 
   var swollen = ground_of(Plot { water: 3000, heave: 50 })

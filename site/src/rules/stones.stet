@@ -36,7 +36,7 @@ pub fn Stones.count_around(self, cell: Cell) -> Int {
 
 // The stone trades places with the soil at `to`, which rubs its lichen off. If there's a stone
 // there, nothing happens.
-pub fn Stones.move(edit self, id: StoneId, to: Cell) {
+pub fn Stones.move_unless_blocked(edit self, id: StoneId, to: Cell) {
   claim @all[id] == (if old @is_stony[to] { old @all[id] } else { Stone { cell: to, lichen: 0 } })
   claim every other in 0..stone_count { other == id or @all[other] == (old @all)[other] }
   claim only_moved_stones_are_rubbed_bare(old self, self, 0)
@@ -47,8 +47,8 @@ pub fn Stones.move(edit self, id: StoneId, to: Cell) {
   @all[id] = Stone { cell: to }
 }
 
-// Moves each stone in turn to its goal, if that's soil.
-pub fn Stones.move_all(edit self, goals: [Cell]) {
+// Moves each stone in turn to its goal. One that finds a stone there stays where it is.
+pub fn Stones.move_each_unless_blocked(edit self, goals: [Cell]) {
   require goals.size == stone_count
   claim every id, before in old @all {
     @all[id] == before or @all[id] == Stone { cell: goals[id], lichen: 0 }
@@ -56,11 +56,12 @@ pub fn Stones.move_all(edit self, goals: [Cell]) {
 
   claim only_moved_stones_are_rubbed_bare(old self, self, 0)
 
-  for id in 0..stone_count { @move(id, goals[id]) }
+  for id in 0..stone_count { @move_unless_blocked(id, goals[id]) }
 }
 
-// Lifts all the stones and lays each on its goal, so one may take a cell that another is leaving.
-pub fn Stones.move_at_once(edit self, goals: [Cell]) {
+// Every stone gets to its goal. They're all lifted first, so one may take a cell that another is
+// leaving.
+pub fn Stones.place_all_on_goals(edit self, goals: [Cell]) {
   proved require gives_each_stone_a_cell(goals)
   claim every id in 0..stone_count { @all[id].cell == goals[id] }
   claim only_moved_stones_are_rubbed_bare(old self, self, 0)
@@ -94,7 +95,7 @@ pub fn Stones.jumble(edit self, edit rng: Rng) {
   for _ in 0..6 {
     invariant every k in 0..stone_count { @all[k] == before[k] or @all[k].lichen == 0 }
 
-    for id in 0..stone_count { @move(id, rng.below(cell_count)) }
+    for id in 0..stone_count { @move_unless_blocked(id, rng.below(cell_count)) }
   }
 
   // To anyone watching, a stone that ends up where it began hasn't moved.

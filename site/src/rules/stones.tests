@@ -1,7 +1,7 @@
 test "a stone trades places with soil, and loses its lichen" {
   var stones = Stones()
   stones.grow_lichen()
-  stones.move(7, 9000)
+  stones.move_unless_blocked(7, 9000)
   expect stones.is_stony[9000] and not stones.is_stony[7]
   expect stones.all[7] == Stone { cell: 9000, lichen: 0 }
   expect stones.all[8] == Stone { cell: 8, lichen: 1 }
@@ -11,7 +11,7 @@ test "a stone trades places with soil, and loses its lichen" {
 test "a stone that's pushed against another stays, and keeps its lichen" {
   var stones = Stones()
   stones.grow_lichen()
-  stones.move(7, 8)
+  stones.move_unless_blocked(7, 8)
   expect stones.all[7] == Stone { cell: 7, lichen: 1 }
 }
 
@@ -20,7 +20,7 @@ test "stones that move at once can take each other's cells, and only they lose t
   stones.grow_lichen()
   var goals = stones.all.map(stone => stone.cell)
   (goals[1], goals[2], goals[3], goals[4]) = (2, 1, 4, 9000)
-  stones.move_at_once(goals)
+  stones.place_all_on_goals(goals)
   expect stones.all[..6].map(stone => (Int(stone.cell), Int(stone.lichen)))
     == [(0, 1), (2, 0), (1, 0), (4, 0), (9000, 0), (5, 1)]
   expect stones.is_stony[9000] and not stones.is_stony[3]
