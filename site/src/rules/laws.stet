@@ -8,7 +8,7 @@ import ./plot {
   is_heaving_or_thawing, rises_only_by_its_own_ice,
 }
 import ./seasons { temperature, ticks_in_year }
-import ./stones { only_moved_stones_are_rubbed_bare, still_stones_keep_lichen }
+import ./stones { only_moved_stones_are_rubbed_bare }
 import ./tools { Tool }
 
 pub spec fn is_lawful_tick(before: Field, after: Field) -> Bool {
@@ -18,14 +18,12 @@ pub spec fn is_lawful_tick(before: Field, after: Field) -> Bool {
     and frost_enters_stones_fastest(before, after)
     and stones_only_creep(before, after)
     and ground_at_rest_holds_its_stones(before, after)
-    and still_stones_keep_lichen(before.stones, after.stones)
     and only_moved_stones_are_rubbed_bare(before.stones, after.stones, Int(before.tick > 48))
 }
 
 pub spec fn is_lawful_use(before: Field, after: Field, tool: Tool) -> Bool {
   only_water_changes(before, after)
     and does_only_its_own_job(before, after, tool)
-    and still_stones_keep_lichen(before.stones, after.stones)
     and only_moved_stones_are_rubbed_bare(before.stones, after.stones, 0)
 }
 
@@ -33,14 +31,12 @@ pub spec fn is_lawful_jumble(before: Field, after: Field) -> Bool {
   after.tick == before.tick
     and after.plots.all(plot => plot.heave == 0 and plot.dome == 0)
     and (every cell in 0..cell_count { after.plots[cell].frost == before.plots[cell].frost })
-    and still_stones_keep_lichen(before.stones, after.stones)
     and only_moved_stones_are_rubbed_bare(before.stones, after.stones, 0)
 }
 
 pub spec fn only_stones_move(before: Field, after: Field) -> Bool {
   after.tick == before.tick
     and after.plots == before.plots
-    and still_stones_keep_lichen(before.stones, after.stones)
     and only_moved_stones_are_rubbed_bare(before.stones, after.stones, 0)
 }
 

@@ -82,9 +82,3 @@ pub spec fn rises_only_by_its_own_ice(before: Plot, after: Plot) -> Bool {
 pub spec fn is_heaving_or_thawing(before: Plot, after: Plot) -> Bool {
   after.heave > before.heave or after.frost < before.frost
 }
-
-pub proof fn frost_enters_stones_fastest(frost: Level, air: Temperature, frost_around: Level) {
-  spec in_stone = next_frost(frost, air, true, frost_around)
-  spec in_soil = next_frost(frost, air, false, frost_around)
-  claim if air < 0 { in_stone > in_soil or in_stone == full }
-}

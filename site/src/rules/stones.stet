@@ -123,9 +123,11 @@ pub spec fn only_moved_stones_are_rubbed_bare(before: Stones, after: Stones, gro
   }
 }
 
-// A stone that has lost any lichen is no longer where it was.
-pub spec fn still_stones_keep_lichen(before: Stones, after: Stones) -> Bool {
-  every id in 0..stone_count {
-    after.all[id].lichen >= before.all[id].lichen or after.all[id].cell != before.all[id].cell
+// Whatever that rule says, a stone that has lost any lichen is no longer where it was.
+pub proof fn still_stones_keep_lichen(before: Stones, after: Stones, growth: Lichen) {
+  claim if only_moved_stones_are_rubbed_bare(before, after, growth) {
+    every id in 0..stone_count {
+      after.all[id].lichen >= before.all[id].lichen or after.all[id].cell != before.all[id].cell
+    }
   }
 }
