@@ -1,24 +1,19 @@
-// The patterns, from several seeds, on any slope and in any rain. Each limit here was met from 24
-// seeds of 24, so a change that only reshuffles the stones should still pass.
+// The patterns, on any slope and in any rain. The tests that hold from many seeds come first, and
+// then the stricter ones that hold from only some.
 import shading { Vec2, vec2 }
-import ./field { Field }
+import ./field { Field, age }
 import ./ground { Setting }
 import ./lattice { Cell, Direction, cell_at, cell_count, center_of, neighbor, way }
-import ./seasons { ticks_in_year }
 import ./slope { Slope }
-
-fn age(edit field: Field, setting: Setting) {
-  for _ in 0..12 * ticks_in_year { field.step(setting) }
-}
 
 fn sorted_field(seed: Int, setting: Setting) -> Field {
   var field = Field(seed)
-  age(edit field, setting)
+  age(edit field, 12, setting)
   field
 }
 
 // The patches of cells that walls keep apart, leaving out small gaps.
-pub fn walled_in(is_wall: [Bool]) -> List<List<Cell>> {
+fn walled_in(is_wall: [Bool]) -> List<List<Cell>> {
   var is_done: List<Bool> = is_wall, found = List<List<Cell>>()
   for start in 0..cell_count {
     var waiting: List<Cell> = [start], patch = List<Cell>()
@@ -35,10 +30,11 @@ pub fn walled_in(is_wall: [Bool]) -> List<List<Cell>> {
   found
 }
 
+// The patches of soil that stones wall off from each other.
+fn patches(field: Field) -> List<List<Cell>> { walled_in(field.stones.is_stony) }
+
 // The insides of the rings that are quite closed.
-fn rings(field: Field) -> List<List<Cell>> {
-  walled_in(field.stones.is_stony).filter(patch => 80 < patch.size < 400)
-}
+fn rings(field: Field) -> List<List<Cell>> { patches(field).filter(patch => 80 < patch.size < 400) }
 
 // The patches that have no stone in or beside them, so a narrow gap in a wall doesn't join two.
 fn clearings(field: Field) -> List<List<Cell>> {
@@ -79,6 +75,9 @@ fn stretch(field: Field, heading: Vec2) -> F32 {
 fn pairs(field: Field, offset: Vec2) -> Int {
   field.stones.all.count(stone => field.stones.is_stony[cell_at(center_of(stone.cell) + offset)])
 }
+
+// Each limit in this first group was met from 24 seeds of 24, so a change that only reshuffles the
+// stones should still pass.
 
 test "strewn stones have no pattern" {
   field = Field(each(2..5))
@@ -125,7 +124,7 @@ test "rings that formed on the flat stretch once the ground is tilted" {
   set_time_limit(5m)
   slope = Slope { x: 30, y: 40 }
   var field = sorted_field(5, Setting {})
-  age(edit field, Setting { slope })
+  age(edit field, 12, Setting { slope })
   expect rings(field).size >= 8
   expect 1.15 < stretch(field, downhill(slope)) < 2.2
 }
@@ -133,7 +132,7 @@ test "rings that formed on the flat stretch once the ground is tilted" {
 test "rings that have formed join into a net when the rain is turned up" {
   set_time_limit(5m)
   var field = sorted_field(6, Setting {})
-  for _ in 0..2 { age(edit field, Setting { rain: 100 }) }
+  for _ in 0..2 { age(edit field, 12, Setting { rain: 100 }) }
   meshes = clearings(field)
   expect meshes.size >= 15 and meshes.all(mesh => mesh.size < 2200)
   expect open_ground(field) < 300
@@ -143,7 +142,50 @@ test "rings that have formed give way to stripes when the ground is tilted steep
   set_time_limit(5m)
   slope = Slope { x: -60, y: 80 }
   var field = sorted_field(7, Setting {})
-  age(edit field, Setting { slope })
+  age(edit field, 12, Setting { slope })
   expect rings(field).size < 8
   expect 10 * pairs(field, downhill(slope) * 6) > 18 * pairs(field, across(downhill(slope)) * 6)
+}
+
+// The rest start from one seed. Their limits on rings and nets are stricter, and only a third to
+// two thirds of seeds meet them, since one missing stone opens a wall. If a change fails only
+// these, compare many seeds before and after it.
+
+// Six cells in one of the honeycomb's directions.
+fn six_cells(direction: Direction) -> Vec2 { vec2(F32(direction.x), F32(direction.y)) * 0.06 }
+
+test "on the flat, strewn stones close into rings that stand apart" {
+  set_time_limit(2m)
+  expect patches(Field(1)).size == 1
+
+  field = sorted_field(1, Setting {})
+  expect rings(field).size >= 20
+  expect patches(field).count(patch => patch.size > 6500) == 1
+
+  // Rings have no grain.
+  (along, aslant) = (pairs(field, six_cells(:east)), pairs(field, six_cells(:south_east)))
+  expect (along - aslant).abs() < along / 5
+}
+
+test "heavy rain joins the rings into a net, with no open ground left around them" {
+  set_time_limit(2m)
+  meshes = patches(sorted_field(1, Setting { rain: 100 }))
+  expect meshes.size >= 12 and meshes.all(mesh => mesh.size < 5000)
+}
+
+test "on a slope, the stones line up downhill" {
+  set_time_limit(2m)
+  (down, aslant) =
+    each((Direction.east, Direction.south_west), (Direction.south_west, Direction.east))
+  field = sorted_field(1, Setting { slope: Slope { x: down.x, y: down.y } })
+  expect pairs(field, six_cells(down)) > 2 * pairs(field, six_cells(aslant))
+}
+
+test "a field that's left alone for a lifetime keeps its rings, and is still on the move" {
+  set_time_limit(5m)
+  var field = Field(1)
+  age(edit field, 80, Setting {})
+  expect patches(field).size >= 15
+  expect field.stones.all.count(stone => stone.lichen == 800) > 1000
+  expect field.stones.all.count(stone => stone.lichen < 200) > 850
 }
