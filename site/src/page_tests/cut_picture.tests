@@ -4,7 +4,7 @@ import test_tabs { BrowserTab, TestColor, css, wait }
 import ../engine { Engine }
 import ../rules/cut { Core }
 import ../rules/trench { Trench }
-import ../scene/rocks { color_for }
+import ../scene/rock_look { color_for }
 import ../scene/section { Section }
 import ../scene/section_look { Layout }
 import ./helpers/pixels { cut_color, cut_size, look, name_of, vividness }

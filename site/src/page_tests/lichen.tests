@@ -2,7 +2,8 @@
 import test_tabs { BrowserTab, TestColor, css, wait }
 import ../rules/field { Field }
 import ../rules/stones { Stone, full_lichen }
-import ../scene/rocks { color_for, open_tops }
+import ../scene/rock_look { color_for }
+import ../scene/rocks { open_tops }
 import ./helpers/pixels { colors_at, look, name_of, vividness }
 import ./helpers/places { field_after, is_in_view, zoomed }
 import ./helpers/steps { open_field, zoom_in }

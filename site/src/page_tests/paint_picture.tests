@@ -3,7 +3,8 @@ import shading { vec2 }
 import test_tabs { wait }
 import ../rules/lattice { center_of }
 import ../rules/paint { Trail }
-import ../scene/rocks { dab_place, resting_place }
+import ../scene/rock_look { dab_place }
+import ../scene/rocks { resting_place }
 import ./helpers/pixels { colors_at, dabs_in_cut, is_ink, is_paint, look }
 import ./helpers/places { middle, stones_along, zoomed }
 import ./helpers/steps { drag_between, open_field, open_paused, zoom_in }

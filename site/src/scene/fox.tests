@@ -1,4 +1,4 @@
-test "in five minutes it roams over much of the field, and its trail doesn't grow for ever" {
+test "in five minutes it roams over much of the field, and its prints don't pile up for ever" {
   var fox = Fox(), squares = Set<(Int, Int)>()
   for _ in 0..300 * 30 {
     fox.step(1.0 / 30, none)

@@ -1,4 +1,4 @@
-// How the fox and its trail are drawn. Its body is a few blobs that run together.
+// How the fox and its paw prints are drawn. Its body is a few blobs that run together.
 import gpu
 import graphics { RenderPass }
 import shading {
@@ -16,7 +16,7 @@ data Print { place: Vec2, depth: F32 }
 
 const half_size = 7
 
-pub fn draw_trail(fox: Fox, edit pass: RenderPass, camera: Camera, sky: Sky) {
+pub fn draw_prints(fox: Fox, edit pass: RenderPass, camera: Camera, sky: Sky) {
   newest_first = fox.prints.reversed()
   prints = List.filled_by(newest_first.size, age => Print {
     place: newest_first[age],

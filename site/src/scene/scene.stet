@@ -10,6 +10,7 @@ import ../rules/paint { Trail }
 import ../rules/trench { Trench }
 import ./camera { Camera }
 import ./cursor { Cursor }
+import ./field_rocks
 import ./flowers { Flower }
 import ./fox { Fox }
 import ./fox_look
@@ -92,13 +93,13 @@ pub fn Scene.draw(self, canvas: HTMLCanvasElement, outlook: Outlook) {
   picture = frame.render_to_texture(frame.width, frame.height, transparent, (edit pass) => {
     pass.camera = view
     pass.fill(pixel => soil.color_at(pixel.position_2d(), maps, sky))
-    fox_look.draw_trail(@fox, edit pass, camera, sky)
+    fox_look.draw_prints(@fox, edit pass, camera, sky)
     flowers.draw(@flowers, edit pass, camera, maps, sky)
-    @rocks.draw(edit pass, camera, sky)
+    field_rocks.draw(@rocks, edit pass, camera, sky)
     painted = @trails.map(trail => trail.stone)
-    @rocks.draw_painted(painted, edit pass, camera, sky)
+    field_rocks.draw_painted(@rocks, painted, edit pass, camera, sky)
     trails.draw(@trails, edit pass, camera)
-    @rocks.draw_dabs(painted, edit pass, camera, sky)
+    field_rocks.draw_dabs(@rocks, painted, edit pass, camera, sky)
     fox_look.draw(@fox, edit pass, camera, sky)
     @weather.draw(edit pass, camera, sky, outlook.rain)
     if outlook.cursor is some(shown) { shown.draw(edit pass, sky) }

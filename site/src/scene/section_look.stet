@@ -7,8 +7,8 @@ import shading {
 }
 import ../rules/cut { CutStone }
 import ./grain { paving, rough }
-import ./rocks
 import ./section { Column, Section }
+import ./section_rocks
 import ./sky { Sky, develop }
 
 // These are shares of the picture's height, for ground that doesn't lean.
@@ -95,7 +95,7 @@ fn draw_stones(section: Section, edit pass: RenderPass, layout: Layout) {
     if core.stone is some(stone) { stones.push((stone, layout.stone_middle(section, k))) }
   }
 
-  rocks.draw_in_cut(stones, edit pass, layout.stone_scale(section))
+  section_rocks.draw(stones, edit pass, layout.stone_scale(section))
 }
 
 // `at` has the lean taken out. Both it and the width of a `pixel` are in heights of the picture.
