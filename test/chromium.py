@@ -1,6 +1,7 @@
 """Drives the built page in Chromium, for the little that a test in Stet can't do.
 
-That's holding two mouse buttons at once, and seeing whether the browser has magnified the page.
+That's holding two mouse buttons at once, pressing several keys between two frames, and seeing
+whether the browser has magnified the page.
 """
 import contextlib
 import functools

@@ -4,6 +4,7 @@ import ./controls/calendar
 import ./controls/dig
 import ./controls/hand
 import ./controls/land
+import ./controls/requests { Stroke, Tap }
 import ./controls/viewport { camera }
 import ./engine { Engine, first_tick }
 import ./rules/seasons { ticks_in_year }
@@ -39,41 +40,45 @@ fn cursor_now() -> Cursor? {
   }
 }
 
-// Returns whether the field or its paint has changed, as the methods below do.
+// Carries out all that's waiting, and then lets the time pass. Returns whether the field or its
+// paint has changed, as each method below that returns a Bool does.
 pub fn World.advance(edit self, seconds: F64) -> Bool {
-  has_changed = @put_back_if_asked()
-    | @jumble_if_asked()
-    | @use_tap()
-    | @use_held_tool(seconds)
-    | @use_paint()
-    | @pass_time(seconds)
-  if has_changed { brush.show(@engine.trails()) }
-  if dig.trench is some(trench) and (has_changed or dig.latest_cut?.trench != trench) {
-    dig.show(@engine.cut(trench))
-  }
+  // A drag may ask for paint, so it goes on before the requests are taken.
+  hand.go_on_dragging(camera())
+  asked = requests.take_all()
 
+  // The order matters, and each step is taken whether or not an earlier one changed anything.
+  // Putting back is first, since it goes by trails that a jumble, a tool or a wash would end.
+  if asked.wants_put_back { @engine.put_back() }
+
+  // A jumble after the tools would wipe out their work.
+  if asked.wants_jumble { @jumble() }
+  if asked.tap is some(tap) { @use_tap(tap) }
+  has_used_tool = @use_held_tool(seconds)
+
+  // Any strokes that are still waiting were made after the wash, so they have to outlast it.
+  if asked.wants_wash { @engine.wash_off() }
+  has_painted = @paint(asked.strokes)
+
+  // Time is last, so that the frost doesn't move a stone from under the hand that was aimed at it.
+  has_aged = @pass_time(seconds)
+
+  was_asked =
+    asked.wants_put_back or asked.wants_jumble or asked.tap is not none or asked.wants_wash
+  has_changed = was_asked or has_used_tool or has_painted or has_aged
+  @update_panels(has_changed)
   has_changed
 }
 
-fn World.put_back_if_asked(edit self) -> Bool {
-  if not brush.take_put_back() { return false }
-  @engine.put_back()
-  true
-}
-
-fn World.jumble_if_asked(edit self) -> Bool {
-  if not hand.take_jumble() { return false }
+fn World.jumble(edit self) {
   @engine.jumble(land.setting)
 
   // Sorting takes years, so give the wheel a push unless someone has stopped it.
   if calendar.wheel.pace != :still { calendar.spin() }
-  true
 }
 
-fn World.use_tap(edit self) -> Bool {
-  (tool, point) = hand.take_tap() else return false
-  for _ in 0..uses_in_tap { @engine.use(tool, camera().place_at(point)) }
-  true
+fn World.use_tap(edit self, tap: Tap) {
+  for _ in 0..uses_in_tap { @engine.use(tap.tool, camera().place_at(tap.point)) }
 }
 
 fn World.use_held_tool(edit self, seconds: F64) -> Bool {
@@ -87,11 +92,9 @@ fn World.use_held_tool(edit self, seconds: F64) -> Bool {
   uses > 0
 }
 
-fn World.use_paint(edit self) -> Bool {
-  hand.go_on_dragging(camera())
-  var has_changed = brush.take_wash()
-  if has_changed { @engine.wash_off() }
-  for stroke in brush.take_strokes() {
+fn World.paint(edit self, strokes: [Stroke]) -> Bool {
+  var has_changed = false
+  for stroke in strokes {
     if @engine.brush(stroke.from, stroke.to) { has_changed = true }
   }
 
@@ -104,4 +107,11 @@ fn World.pass_time(edit self, seconds: F64) -> Bool {
   for _ in 0..due { @engine.step(land.setting) }
   @ticks += due
   due > 0
+}
+
+fn World.update_panels(self, has_changed: Bool) {
+  if has_changed { brush.show(@engine.trails()) }
+  if dig.trench is some(trench) and (has_changed or dig.latest_cut?.trench != trench) {
+    dig.show(@engine.cut(trench))
+  }
 }

@@ -2,11 +2,10 @@
 import icons { Icon }
 import shading { Vec2 }
 import ../rules/gear { Gear }
-import ../rules/tools { Tool }
 import ../rules/trench { Trench }
 import ../scene/camera { Camera }
-import ./brush
 import ./dig
+import ./requests
 
 // `point` runs from (0, 0) to (1, 1) across the window.
 pub data Pointer { point: Vec2, is_pressed: Bool }
@@ -20,17 +19,7 @@ pub var gear = Gear.tool(:scatter)
 pub var pointer: Pointer? = none
 var drag: Drag? = none
 
-// A quick tap may be over before the next frame, so these wait here for it.
-var tap: (Tool, Vec2)? = none
-var wants_jumble = false
-
-pub fn take_tap() -> (Tool, Vec2)? { @tap.take() }
-
-pub fn take_jumble() -> Bool { replace(edit @wants_jumble, false) }
-
 pub fn choose(chosen: Gear) { @gear = chosen }
-
-pub fn jumble() { @wants_jumble = true }
 
 pub fn move_to(point: Vec2) {
   @pointer = Pointer { point, is_pressed: @pointer?.is_pressed == true }
@@ -38,7 +27,7 @@ pub fn move_to(point: Vec2) {
 
 pub fn press() {
   here = @pointer else return
-  if not here.is_pressed and @gear is :tool(tool) { @tap = (tool, here.point) }
+  if not here.is_pressed and @gear is :tool(tool) { requests.tap(tool, here.point) }
   @pointer = Pointer { ..here, is_pressed: true }
 }
 
@@ -51,9 +40,9 @@ pub fn tap_at(point: Vec2, camera: Camera) {
   aim_at(point)
   place = camera.place_at(point)
   match @gear {
-    :tool(tool) => @tap = (tool, point)
+    :tool(tool) => requests.tap(tool, point)
     :dig => dig.lay(Trench(place, place))
-    :paint => brush.paint_along([place])
+    :paint => requests.paint_along([place])
   }
 }
 
@@ -76,7 +65,7 @@ pub fn go_on_dragging(camera: Camera) {
   held.path.push(place)
   if @pointer?.is_pressed != true { return }
   path = replace(edit held.path, [place])
-  if @gear == :paint { brush.paint_along(path) }
+  if @gear == :paint { requests.paint_along(path) }
 }
 
 pub fn end_drag(pointer_id: Int, point: Vec2, camera: Camera) {
@@ -111,7 +100,10 @@ pub view Tools() {
     <ToolButton which={:paint} tip="Mark stones, to see where the frost takes them">
       <Icon name={icons.spray_can}/>
     </ToolButton>
-    <button data-tip="Mix up the whole field, and watch it sort itself" on.click={jumble()}>
+    <button
+      data-tip="Mix up the whole field, and watch it sort itself"
+      on.click={requests.jumble()}
+    >
       <Icon name={icons.shuffle}/>"Jumble"
     </button>
   </div>

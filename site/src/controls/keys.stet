@@ -5,6 +5,7 @@ import ./brush
 import ./calendar
 import ./hand
 import ./land
+import ./requests
 import ./viewport
 
 pub type Action =
@@ -56,8 +57,8 @@ pub fn press(event: KeyEvent) {
     :fill_in => return
     :put_back if event.repeat => return
     :put_back => brush.put_back()
-    :wash_off => brush.wash_off()
-    :jumble => hand.jumble()
+    :wash_off => requests.wash_off()
+    :jumble => requests.jumble()
     :pause if event.repeat => return
     :pause => calendar.pause_or_play()
     :spin => calendar.spin()
