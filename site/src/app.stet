@@ -70,13 +70,8 @@ fn show(edit world: World, canvas: HTMLCanvasElement) {
   }
 }
 
-// A pinch on a trackpad comes as a scroll with Ctrl, and touch-action doesn't cover it.
-fn refuse_magnifying(scroll: PointerEvent) {
-  if scroll.ctrl { scroll.prevent_default() }
-}
-
 view Page() {
-  <main class="dark" on.keydown={keys.press(event)} on.wheel={refuse_magnifying(event)}>
+  <main class="dark" on.keydown={keys.press(event)} on.wheel={viewport.refuse_magnifying(event)}>
     <Viewport/>
     <div class="controls" on.pointerdown={viewport.press_if_on_panel(event)}>
       <div class="top">

@@ -2,6 +2,7 @@
 import ./controls/brush
 import ./controls/calendar
 import ./controls/dig
+import ./controls/gesture
 import ./controls/hand
 import ./controls/land
 import ./controls/requests { Stroke, Tap }
@@ -27,16 +28,15 @@ pub fn outlook() -> Outlook {
     years_a_second: F32(calendar.wheel.speed),
     rain: F32(land.setting.rain) / 100,
     cut: dig.latest_cut,
-    draft: hand.draft(camera()),
+    draft: gesture.draft(camera()),
   }
 }
 
 fn cursor_now() -> Cursor? {
-  pointer = try hand.pointer
   Cursor {
-    place: camera().place_at(pointer.point),
+    place: camera().place_at(try hand.aim),
     gear: hand.gear,
-    is_pressed: pointer.is_pressed,
+    is_pressed: gesture.is_working(),
   }
 }
 
@@ -44,7 +44,7 @@ fn cursor_now() -> Cursor? {
 // paint has changed, as each method below that returns a Bool does.
 pub fn World.advance(edit self, seconds: F64) -> Bool {
   // A drag may ask for paint, so it goes on before the requests are taken.
-  hand.go_on_dragging(camera())
+  gesture.go_on_dragging(camera())
   asked = requests.take_all()
 
   // The order matters, and each step is taken whether or not an earlier one changed anything.

@@ -2,10 +2,13 @@
 // to be let go, and reports the release of any other as a move.
 import browser
 
-// A finger counts as the main button.
-pub fn is_main_down(event: PointerEvent) -> Bool { bits_of(event) & 1 != 0 }
+pub type Down = main | only_others | nothing
 
-pub fn is_any_down(event: PointerEvent) -> Bool { bits_of(event) != 0 }
+// A finger counts as the main button.
+pub fn down_in(event: PointerEvent) -> Down {
+  bits = bits_of(event)
+  if bits & 1 != 0 { :main } else if bits != 0 { :only_others } else { :nothing }
+}
 
 // A move that the browser didn't send, as when the page scrolls under a drag, lets go of nothing.
 fn bits_of(event: PointerEvent) -> Int {

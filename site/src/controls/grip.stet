@@ -25,7 +25,7 @@ pub fn Grip.lift(edit self, event: PointerEvent) -> ignorable Bool {
 
 // The same for a move, which is how the main button is let go while another is down.
 pub fn Grip.lift_if_released(edit self, event: PointerEvent) -> ignorable Bool {
-  not buttons.is_main_down(event) and @lift(event)
+  buttons.down_in(event) != :main and @lift(event)
 }
 
 // If the browser's menu opened during a drag, the page wouldn't hear the drag end.

@@ -1,4 +1,4 @@
-// The tool that's chosen, and where the pointer is on the field.
+// The tool that's chosen, and where it's aimed.
 import icons { Icon }
 import shading { Vec2 }
 import ../rules/gear { Gear }
@@ -7,37 +7,19 @@ import ../scene/camera { Camera }
 import ./dig
 import ./requests
 
-// `point` runs from (0, 0) to (1, 1) across the window.
-pub data Pointer { point: Vec2, is_pressed: Bool }
-
-// A pointer that's down at a `point`. `start` is the ground that it came down on, and `path` is the
-// ground that it has passed over and not yet worked on, as a finger does before it counts as
-// pressed.
-data Drag { pointer_id: Int, point: Vec2, start: Vec2, path: List<Vec2> }
-
 pub var gear = Gear.tool(:scatter)
-pub var pointer: Pointer? = none
-var drag: Drag? = none
+
+// Where the ring is, from (0, 0) to (1, 1) across the window. A pointer moves it, whether or not
+// it's down, and so do the keys.
+pub var aim: Vec2? = none
 
 pub fn choose(chosen: Gear) { @gear = chosen }
 
-pub fn move_to(point: Vec2) {
-  @pointer = Pointer { point, is_pressed: @pointer?.is_pressed == true }
-}
+pub fn aim_at(point: Vec2) { @aim = point }
 
-pub fn press() {
-  here = @pointer else return
-  if not here.is_pressed and @gear is :tool(tool) { requests.tap(tool, here.point) }
-  @pointer = Pointer { ..here, is_pressed: true }
-}
-
-// The keys show where they work by the same ring, unless a pointer is at work there.
-pub fn aim_at(point: Vec2) {
-  if @pointer?.is_pressed != true { move_to(point) }
-}
+pub fn stop_aiming() { @aim = none }
 
 pub fn tap_at(point: Vec2, camera: Camera) {
-  aim_at(point)
   place = camera.place_at(point)
   match @gear {
     :tool(tool) => requests.tap(tool, point)
@@ -45,43 +27,6 @@ pub fn tap_at(point: Vec2, camera: Camera) {
     :paint => requests.paint_along([place])
   }
 }
-
-pub fn start_drag(pointer_id: Int, point: Vec2, camera: Camera) {
-  place = camera.place_at(point)
-  @drag = Drag { pointer_id, point, start: place, path: [place] }
-}
-
-pub fn is_dragged_by(pointer_id: Int) -> Bool { @drag?.pointer_id == pointer_id }
-
-pub fn drag_to(pointer_id: Int, point: Vec2, camera: Camera) {
-  if edit @drag is some(drag) and drag.pointer_id == pointer_id { drag.point = point }
-  go_on_dragging(camera)
-}
-
-// Each frame calls this too, since the ground or its stones may move under a pointer that's still.
-pub fn go_on_dragging(camera: Camera) {
-  edit held = @drag else return
-  place = camera.place_at(held.point)
-  held.path.push(place)
-  if @pointer?.is_pressed != true { return }
-  path = replace(edit held.path, [place])
-  if @gear == :paint { requests.paint_along(path) }
-}
-
-pub fn end_drag(pointer_id: Int, point: Vec2, camera: Camera) {
-  if not is_dragged_by(pointer_id) { return }
-  drag_to(pointer_id, point, camera)
-  if draft(camera) is some(trench) { dig.lay(trench) }
-}
-
-// The trench that the drag would lay if it ended now.
-pub fn draft(camera: Camera) -> Trench? {
-  if @gear != :dig or @pointer?.is_pressed != true { return none }
-  @drag.map(drag => Trench(drag.start, camera.place_at(drag.point)))
-}
-
-// A drag that hasn't ended comes to nothing.
-pub fn leave() { (@pointer, @drag) = (none, none) }
 
 pub view Tools() {
   <div class="tools bar" role="group" aria-label="Tools">

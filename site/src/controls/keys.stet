@@ -3,6 +3,7 @@ import widgets/shortcuts { Command, Listener }
 import ../rules/gear { Gear }
 import ./brush
 import ./calendar
+import ./gesture
 import ./hand
 import ./land
 import ./requests
@@ -52,7 +53,10 @@ pub fn press(event: KeyEvent) {
   action = @listener.press(event, commands) else return
   match action {
     :choose(gear) => hand.choose(gear)
-    :use_tool => hand.tap_at(viewport.middle, viewport.camera())
+    :use_tool => {
+      aim_at_middle()
+      hand.tap_at(viewport.middle, viewport.camera())
+    }
     // The trench's panel has heard it already.
     :fill_in => return
     :put_back if event.repeat => return
@@ -63,7 +67,15 @@ pub fn press(event: KeyEvent) {
     :pause => calendar.pause_or_play()
     :spin => calendar.spin()
     :tilt(x, y) => land.nudge(x, y)
-    :look(x, y) => viewport.look(x, y)
+    :look(x, y) => {
+      aim_at_middle()
+      viewport.look(x, y)
+    }
     :zoom(steps) => viewport.zoom(steps)
   }
+}
+
+// The keys show where they work by the pointer's ring, unless a pointer is at work there.
+fn aim_at_middle() {
+  if not gesture.is_working() { hand.aim_at(viewport.middle) }
 }

@@ -29,6 +29,9 @@ pub fn Camera.repeats(self, place: Vec2) -> [Vec2; 4] { lattice.repeats_around(@
 
 pub fn Camera.cells_in_pixel(self) -> F32 { @view().size.y / @window.y }
 
+// The point of the window that's this many pixels from its top left.
+pub fn Camera.point_at(self, x: F64, y: F64) -> Vec2 { vec2(F32(x), F32(y)) / @window }
+
 // A tilted field is shown in slight perspective, with its downhill side farther away. This is the
 // point of the flat view that's seen at a point of the window. Both run from (0, 0) to (1, 1).
 pub fn Camera.seen_at(self, point: Vec2) -> Vec2 {
