@@ -2,7 +2,7 @@
 import icons { Icon }
 import ../engine { first_tick }
 import ../rules/seasons { ticks_in_year }
-import ./grip { Grip }
+import ./dial { Dial }
 import ./wheel { Pace, Wheel }
 
 pub var wheel = Wheel(F64(first_tick) / ticks_in_year)
@@ -22,20 +22,13 @@ fn drag(event: PointerEvent) {
 }
 
 pub view Calendar() {
-  var grip = Grip()
-
   <section class="calendar" aria-label="Seasons">
-    <div
-      class="wheel dial"
+    <Dial
+      class="wheel"
       data-tip="Spin clockwise to turn the seasons"
-      on.pointerdown={if @grip.press(event) { grab(event) }}
-      on.pointermove={
-        if @grip.lift_if_released(event) { @wheel.let_go() }
-        if @grip.is_held_by(event) { drag(event) }
-      }
-      on.pointerup={if @grip.lift(event) { @wheel.let_go() }}
-      on.pointercancel={if @grip.lift(event) { @wheel.let_go() }}
-      on.contextmenu={@grip.refuse_menu(event)}
+      on.grab={grab(value)}
+      on.drag={drag(value)}
+      on.let_go={@wheel.let_go()}
     >
       <div class="rim" style.rotate="{@wheel.phase()}turn">
         <Icon name={icons.leaf}/>
@@ -47,7 +40,7 @@ pub view Calendar() {
         <strong>{@wheel.season().label}</strong>
         <small>"Year {@wheel.years.to_int_clamped() + 1}"</small>
       </p>
-    </div>
+    </Dial>
     <div class="bar" role="group" aria-label="Pace">
       <PaceButton pace={:still}><Icon name={icons.pause}/></PaceButton>
       <PaceButton pace={:gentle}><Icon name={icons.play}/></PaceButton>

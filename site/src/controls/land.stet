@@ -3,7 +3,7 @@ import icons { Icon }
 import shading { vec2 }
 import ../rules/ground { Rain, Setting }
 import ../rules/slope { Slope, steepest }
-import ./grip { Grip }
+import ./dial { Dial }
 
 pub var setting = Setting {}
 pub live tilt = vec2(F32(@setting.slope.x), F32(@setting.slope.y)) / steepest
@@ -60,20 +60,12 @@ fn follow(event: PointerEvent) {
 }
 
 pub view Land() {
-  var grip = Grip()
-
   <section class="land" aria-label="Land">
-    <div
-      class="dish dial"
+    <Dial
+      class="dish"
       data-tip="Drag the ball downhill to tilt the ground"
-      on.pointerdown={if @grip.press(event) { follow(event) }}
-      on.pointermove={
-        @grip.lift_if_released(event)
-        if @grip.is_held_by(event) { follow(event) }
-      }
-      on.pointerup={@grip.lift(event)}
-      on.pointercancel={@grip.lift(event)}
-      on.contextmenu={@grip.refuse_menu(event)}
+      on.grab={follow(value)}
+      on.drag={follow(value)}
     >
       <small class.above={@setting.slope.y > 0}>{describe(@setting.slope)}</small>
       <span
@@ -81,7 +73,7 @@ pub view Land() {
         style.left="{50 + F64(@setting.slope.x * travel) / steepest}%"
         style.top="{50 + F64(@setting.slope.y * travel) / steepest}%"
       ></span>
-    </div>
+    </Dial>
     <label class="bar" data-tip="More rain joins the rings into a net">
       <small>{describe_rain(@setting.rain)}</small>
       <Icon name={icons.cloud_rain}/>
