@@ -8,7 +8,7 @@ You need Stet, and a browser that has WebGPU.
 
     stet run               # serves the page at http://127.0.0.1:8080
     stet prove             # proves the rules
-    stet test --scripts    # needs Chromium and Python, and takes about 25 minutes
+    stet test --scripts    # needs Chromium and Python, and takes 15 to 25 minutes
 
 For a first visit, try this.
 

@@ -1,5 +1,7 @@
 #!/usr/bin/env -S python3 -B
 """Fingers never magnify the page, which could leave its controls out of reach."""
+import time
+
 from chromium import expect, open_field
 
 
@@ -69,6 +71,8 @@ with open_field(390, 750, is_phone=True) as tab:
     one_finger_sets_the_rain(tab)
     spreading_anywhere(tab, "body")
 
+    # Chromium gives no click for a tap that comes just after a quick swipe, such as the last pinch.
+    time.sleep(2)
     tab.tap(tab.point_in(".title button"))
     tab.wait_until("document.querySelector('dialog[open]')")
     spreading_on_the_dialog(tab)
